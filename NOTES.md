@@ -1,0 +1,18 @@
+# Notes
+
+## Open questions about the spec
+- **How far does "lower every count at once" go?** The spec gives no amount. `lower_all` lowers by
+  one unless it's given another amount, and a key whose count would pass zero has run out too.
+- **What does a step down do to a key that isn't counted?** Counts are never negative, so it changes
+  nothing and returns none. It isn't a failure, since `lower_all` may have dropped the key.
+- **Must finding a given count take constant time?** The spec asks that only of steps and extremes.
+  So `keys_at` walks the buckets, and steps don't pay to keep an index of counts.
+
+## Rules that must always hold
+1. A step changes that key's count by exactly one, and nobody else's.
+2. Each key with a count above zero is in exactly one bucket, and no other key is in any.
+3. Buckets are in count order, one for each count in use, and none is empty. So the highest and the
+   lowest are the true extremes.
+4. Among tied keys, the one that reached the count first comes first.
+5. Lowering all counts returns exactly the keys that ran out, without visiting the others.
+6. A step, and reading the highest or the lowest, take constant expected time.
