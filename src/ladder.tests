@@ -1,0 +1,35 @@
+// Returns the counts from the lowest up, and checks that the links down give the same.
+fn Ladder.counts(self) -> List<Int> {
+  var upward = List<Int>(), downward = List<Int>(), up = @higher(ground), down = @lower(ground)
+  while up != ground {
+    upward.push(@count(up))
+    downward.push(@count(down))
+    (up, down) = (@higher(up), @lower(down))
+  }
+
+  expect down == ground and downward.reversed() == upward
+  upward
+}
+
+test "buckets open at either end and in the middle" {
+  var ladder = Ladder.new()
+  expect ladder.counts().is_empty()
+  three = ladder.open_above(ground, 3)
+  _ = ladder.open_above(three, 9)
+  _ = ladder.open_above(ground, 1)
+  _ = ladder.open_above(three, 4)
+  expect ladder.counts() == [1, 3, 4, 9]
+  ladder.relabel(three, 2)
+  expect ladder.counts() == [1, 2, 4, 9]
+}
+
+test "a closed bucket leaves the ring, and its number is used again" {
+  var ladder = Ladder.new()
+  buckets = [3, 2, 1].map(count => ladder.open_above(ground, count))
+  closed = buckets[each(0..3)]
+  rest = [1, 2, 3].filter(count => count != ladder.count(closed))
+  ladder.close(closed)
+  expect ladder.counts() == rest
+  expect ladder.open_above(ladder.lower(ground), 7) == closed
+  expect ladder.counts() == rest + [7]
+}
