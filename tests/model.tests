@@ -1,0 +1,83 @@
+// Compares the package with a plain list, which is written from the spec and shares no code with
+// it.
+
+import random
+import tally { Tally }
+
+data Row { key: Int, count: Int }
+
+// The keys above zero, in the order of their latest steps.
+type Model { rows: List<Row> = [] }
+
+fn Model.count(self, key: Int) -> Int { @rows.first_where(row => row.key == key)?.count else 0 }
+
+fn Model.set(edit self, key: Int, count: Int) {
+  @rows.retain(row => row.key != key)
+  if count > 0 { @rows.push(Row { key, count }) }
+}
+
+type Step = up(Int) | down(Int) | remove(Int)
+
+fn take_step(edit tally: Tally<Int>, edit model: Model, step: Step) {
+  match step {
+    :up(key) => {
+      model.set(key, model.count(key) + 1)
+      expect tally.increment(key) == model.count(key)
+    }
+    :down(key) => {
+      had = model.count(key)
+      model.set(key, had - 1)
+      expect tally.decrement(key) == if had > 0 { some(had - 1) } else { none }
+    }
+    :remove(key) => {
+      had = model.count(key)
+      model.set(key, 0)
+      expect tally.remove(key) == if had > 0 { some(had) } else { none }
+    }
+  }
+}
+
+fn expect_same(tally: Tally<Int>, model: Model, key_count: Int) {
+  counts = model.rows.map(row => row.count)
+  expect tally.size() == counts.size and tally.is_empty() == counts.is_empty()
+  expect tally.highest() == counts.max() and tally.lowest() == counts.min()
+  for key in 0..key_count { expect tally.count(key) == model.count(key) }
+}
+
+// Tries each step from here, and each step after that, until the depth runs out.
+fn explore(tally: Tally<Int>, model: Model, depth: Int) {
+  expect_same(tally, model, 3)
+  if depth == 0 { return }
+  for key in 0..3 {
+    for step in [Step.up(key), :down(key), :remove(key)] {
+      var next_tally = copy tally, next_model = copy model
+      take_step(edit next_tally, edit next_model, step)
+
+      // A step that changes nothing leads nowhere new.
+      explore(next_tally, next_model, if next_model == model { 0 } else { depth - 1 })
+    }
+  }
+}
+
+test "every short run on three keys agrees with a plain list" {
+  explore(Tally<Int>.new(), Model {}, 5)
+}
+
+// Low keys are picked more often, which spreads the counts out. The run rises and falls in turns,
+// so that it fills the tally, drains it and uses its buckets again.
+test "long random runs agree with a plain list" (seed: u32, size: u8) {
+  var rng = random.new(seed), tally = Tally<Int>.new(), model = Model {}
+  key_count = 1 + Int(size) % 16
+  for turn in 0..400 {
+    key = rng.below(1 + rng.below(key_count))
+    up_percent = if turn % 200 < 130 { 80 } else { 25 }
+    step: Step = match rng.below(100) {
+      0..=2 => :remove(key)
+      roll if roll < up_percent => :up(key)
+      else => :down(key)
+    }
+
+    take_step(edit tally, edit model, step)
+    expect_same(tally, model, key_count)
+  }
+}
