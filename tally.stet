@@ -6,7 +6,7 @@ pub module
 
 import ./src/counts { Counts }
 import ./src/ladder { BucketId, ground }
-import ./src/queues { Slot }
+import ./src/queues { Slot, no_slot }
 
 // Counts keys. It holds only those whose count is above zero.
 pub type Tally<K: Key + Copy + Owned> {
@@ -61,6 +61,80 @@ pub fn Tally.highest(self) -> Int? { @count_in(@counts.ladder.lower(ground)) }
 // Returns the lowest count above zero, or none if the tally is empty.
 pub fn Tally.lowest(self) -> Int? { @count_in(@counts.ladder.higher(ground)) }
 
+// Returns the keys with the highest count.
+pub fn Tally.leaders(self) -> Keys<K> { @keys_in(@counts.ladder.lower(ground)) }
+
+// Returns the keys with the lowest count above zero.
+pub fn Tally.laggards(self) -> Keys<K> { @keys_in(@counts.ladder.higher(ground)) }
+
+// Returns the keys with a given count. There are none at zero or below. To find them, it walks the
+// buckets from the nearer extreme.
+pub fn Tally.keys_at(self, count: Int) -> Keys<K> { @keys_in(@counts.ladder.find(count)) }
+
+// Returns the number of keys with a given count. It finds their bucket as `keys_at` does, but
+// doesn't visit them.
+pub fn Tally.size_at(self, count: Int) -> Size { @counts.queues.size(@counts.ladder.find(count)) }
+
+// Returns a bucket for each count in use, from the lowest up.
+pub fn Tally.ascending(self) -> Buckets<K> { Buckets { tally: self, is_ascending: true } }
+
+// Returns a bucket for each count in use, from the highest down.
+pub fn Tally.descending(self) -> Buckets<K> { Buckets { tally: self, is_ascending: false } }
+
+fn Tally.keys_in(self, bucket: BucketId) -> Keys<K> {
+  Keys { tally: self, slot: @counts.queues.first(bucket) }
+}
+
 fn Tally.count_in(self, bucket: BucketId) -> Int? {
   if bucket == ground { none } else { @counts.ladder.count(bucket) }
+}
+
+// An iterator over the keys at one count, in the order that they reached it. It borrows the tally,
+// so to change the tally in a loop, go through its `list()`.
+pub type Keys<K: Key + Copy + Owned> { tally: read Tally<K>, slot: Slot }
+
+pub Keys<K> is Iterator {
+  fn next(edit self) -> read K? {
+    if @slot == no_slot { return none }
+    slot = @slot
+    @slot = @tally.counts.queues.next(slot)
+    @tally.keys.key_at(slot)
+  }
+}
+
+// Copies the remaining keys into a list, which no longer borrows the tally.
+pub fn Keys.list(take self) -> List<K> {
+  var keys = List<K>()
+  while @next() is some(key) { keys.push(key) }
+  keys
+}
+
+// A count that's in use, and the number of keys that have it. It borrows the tally.
+pub type Bucket<K: Key + Copy + Owned> {
+  pub readonly count: Int,
+  pub readonly size: Size,
+  members: Keys<K>,
+}
+
+pub fn Bucket.keys(self) -> Keys<K> { @members }
+
+// An iterator over a tally's buckets, in count order. It borrows the tally.
+pub type Buckets<K: Key + Copy + Owned> {
+  tally: read Tally<K>,
+  is_ascending: Bool,
+  latest: BucketId = ground,
+}
+
+pub Buckets<K> is Iterator {
+  fn next(edit self) -> Bucket<K>? {
+    Counts { ladder, queues } = @tally.counts
+    bucket = if @is_ascending { ladder.higher(@latest) } else { ladder.lower(@latest) }
+    if bucket == ground { return none }
+    @latest = bucket
+    Bucket {
+      count: ladder.count(bucket),
+      size: queues.size(bucket),
+      members: @tally.keys_in(bucket),
+    }
+  }
 }

@@ -25,3 +25,41 @@ test "the extremes jump a gap when their last key goes" {
   expect tally.lowest() == 3
   expect tally.remove("cy") == 6 and tally.highest() == 3
 }
+
+test "tied keys come in the order that they reached the count, from above or below" {
+  var tally = tally_of("ann ann ann bo cy cy bo")
+  tally.decrement("ann")
+  expect tally.leaders().list() == ["cy", "bo", "ann"]
+
+  // A key that leaves and comes back goes to the end of the line.
+  tally.increment("cy")
+  tally.decrement("cy")
+  expect tally.laggards().list() == ["bo", "ann", "cy"]
+}
+
+test "the buckets can be read in either order" {
+  tally = tally_of("ann bo bo bo cy di di di ed ed ed ed")
+  expect tally.ascending().map(bucket => (bucket.count, bucket.size)) == [(1, 2), (3, 2), (4, 1)]
+  expect tally.descending().map(bucket => bucket.keys().list().join("+"))
+    == ["ed", "bo+di", "ann+cy"]
+  expect tally.keys_at(3).list() == ["bo", "di"] and tally.size_at(3) == 2
+}
+
+test "nobody is at a count that isn't in use" {
+  tally = tally_of(each("", "ann bo bo bo"))
+  count = each(Int.min_value(), -1, 0, 2, 4, Int.max_value())
+  expect tally.keys_at(count).first() is none and tally.size_at(count) == 0
+}
+
+test "an iterator that has ended stays ended" {
+  tally = tally_of("ann")
+  var buckets = tally.ascending(), keys = tally.leaders()
+  expect buckets.next()?.count == 1 and buckets.next() is none and buckets.next() is none
+  expect keys.next() == "ann" and keys.next() is none and keys.next() is none
+}
+
+test "a list of keys can be used to change the tally" {
+  var tally = tally_of("ann bo bo cy cy")
+  for key in tally.leaders().list() { tally.remove(key) }
+  expect tally.leaders().list() == ["ann"]
+}

@@ -26,6 +26,24 @@ pub fn Ladder.higher(self, bucket: BucketId) -> BucketId { @rungs[bucket].higher
 // Returns the next bucket down. After the lowest comes the ground, and after that the highest.
 pub fn Ladder.lower(self, bucket: BucketId) -> BucketId { @rungs[bucket].lower }
 
+// Returns the bucket for a count, or the ground if there's none. It walks from the end whose count
+// is nearer.
+pub fn Ladder.find(self, count: Int) -> BucketId {
+  lowest = @higher(ground)
+  highest = @lower(ground)
+  if not @count(lowest) <= count <= @count(highest) { return ground }
+
+  var bucket = lowest
+  if count - @count(lowest) <= @count(highest) - count {
+    while @count(bucket) < count { bucket = @higher(bucket) }
+  } else {
+    bucket = highest
+    while @count(bucket) > count { bucket = @lower(bucket) }
+  }
+
+  if @count(bucket) == count { bucket } else { ground }
+}
+
 // Opens a bucket just above another, for a count that fits there. It reuses a closed bucket's
 // number if there is one, and otherwise takes the next new number.
 pub fn Ladder.open_above(edit self, lower: BucketId, count: Int) -> BucketId {

@@ -2,7 +2,7 @@
 // it.
 
 import random
-import tally { Tally }
+import tally { Bucket, Tally }
 
 data Row { key: Int, count: Int }
 
@@ -14,6 +14,10 @@ fn Model.count(self, key: Int) -> Int { @rows.first_where(row => row.key == key)
 fn Model.set(edit self, key: Int, count: Int) {
   @rows.retain(row => row.key != key)
   if count > 0 { @rows.push(Row { key, count }) }
+}
+
+fn Model.keys_at(self, count: Int?) -> List<Int> {
+  @rows.filter(row => row.count == count).map(row => row.key)
 }
 
 type Step = up(Int) | down(Int) | remove(Int)
@@ -42,6 +46,22 @@ fn expect_same(tally: Tally<Int>, model: Model, key_count: Int) {
   expect tally.size() == counts.size and tally.is_empty() == counts.is_empty()
   expect tally.highest() == counts.max() and tally.lowest() == counts.min()
   for key in 0..key_count { expect tally.count(key) == model.count(key) }
+  expect tally.leaders().list() == model.keys_at(counts.max())
+  expect tally.laggards().list() == model.keys_at(counts.min())
+
+  var buckets = List<(Int, Int, List<Int>)>()
+  for count in 0..=(counts.max() else 0) + 1 {
+    keys = model.keys_at(count)
+    expect tally.keys_at(count).list() == keys and tally.size_at(count) == keys.size
+    if not keys.is_empty() { buckets.push((count, keys.size, keys)) }
+  }
+
+  expect tally.ascending().map(contents) == buckets
+  expect tally.descending().map(contents) == buckets.reversed()
+}
+
+fn contents(take bucket: Bucket<Int>) -> (Int, Int, List<Int>) {
+  (bucket.count, bucket.size, bucket.keys().list())
 }
 
 // Tries each step from here, and each step after that, until the depth runs out.
