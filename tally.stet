@@ -8,6 +8,9 @@ import ./src/counts { Counts }
 import ./src/ladder { BucketId, ground }
 import ./src/queues { Slot, no_slot }
 
+// How far to lower every count.
+pub type Amount = Int where it >= 0
+
 // Counts keys. It holds only those whose count is above zero.
 pub type Tally<K: Key + Copy + Owned> {
   // A key's position here is its slot in `counts`, since both fill a gap with their last item.
@@ -53,6 +56,21 @@ pub fn Tally.remove(edit self, key: K) -> ignorable Int? {
   @counts.swap_remove(slot)
   @keys.swap_remove(key)
   count
+}
+
+// Lowers every count, and removes and returns the keys that ran out. Those with lower counts come
+// first, and tied keys stay in order. Its time depends only on how many keys it returns.
+pub fn Tally.lower_all(edit self, amount: Amount = 1) -> List<K> {
+  var ran_out = List<K>()
+  while @counts.first_up_to(amount) is some(slot) {
+    key: K = @keys.key_at(slot)
+    @counts.swap_remove(slot)
+    @keys.swap_remove(key)
+    ran_out.push(key)
+  }
+
+  @counts.lower_all(amount)
+  ran_out
 }
 
 // Returns the highest count, or none if the tally is empty.

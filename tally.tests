@@ -63,3 +63,41 @@ test "a list of keys can be used to change the tally" {
   for key in tally.leaders().list() { tally.remove(key) }
   expect tally.leaders().list() == ["ann"]
 }
+
+test "lowering every count returns the keys that ran out, and keeps ties in order" {
+  var tally = tally_of("ann bo cy di di bo")
+  expect tally.lower_all() == ["ann", "cy"]
+  expect tally.count("ann") == 0 and tally.count("bo") == 1
+
+  // Ann starts again from zero, behind those who were lowered to one.
+  expect tally.increment("ann") == 1
+  expect tally.lower_all() == ["di", "bo", "ann"] and tally.is_empty()
+}
+
+test "lowering by more than one returns the lowest keys first" {
+  var tally = tally_of("ann ann ann bo cy cy cy cy cy di di")
+  expect tally.lower_all(0).is_empty()
+  expect tally.lower_all(4) == ["bo", "di", "ann"]
+  expect tally.count("cy") == 1 and tally.size() == 1
+}
+
+test "lowering by the largest amount, again and again, doesn't overflow" {
+  var tally = Tally<Text>.new()
+  for _ in 0..3 {
+    expect tally.increment("ann") == 1 and tally.increment("ann") == 2
+    expect tally.lower_all().is_empty()
+    expect tally.lower_all(Int.max_value()) == ["ann"]
+    expect tally.lower_all(Int.max_value()).is_empty()
+  }
+}
+
+test "a steady turnover of keys needs no more buckets" {
+  var tally = Tally<Int>.new()
+  for key in 0..1000 {
+    for _ in 0..3 { tally.increment(key) }
+    _ = tally.lower_all()
+  }
+
+  // Three counts are in use at once, and the ground has a queue too.
+  expect tally.size() == 2 and tally.counts.queues.queue_count() == 4
+}

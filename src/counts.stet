@@ -45,6 +45,15 @@ pub fn Counts.swap_remove(edit self, slot: Slot) {
   if @queues.size(bucket) == 0 { @ladder.close(bucket) }
 }
 
+// Returns the first slot with the lowest count, unless that count is above the limit.
+pub fn Counts.first_up_to(self, limit: Int) -> Slot? {
+  lowest = @ladder.higher(ground)
+  if lowest != ground and @ladder.count(lowest) <= limit { @queues.first(lowest) } else { none }
+}
+
+// Lowers every count by an amount that's less than the lowest of them.
+pub fn Counts.lower_all(edit self, amount: Int) { @ladder.lower_all(amount) }
+
 // Gives a slot a count that's next to its own. `neighbor` is the next bucket in that direction, and
 // `below` is the lower of that one and the slot's.
 inline fn Counts.slide(edit self, slot: Slot, count: Int, neighbor: BucketId, below: BucketId) {

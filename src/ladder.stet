@@ -67,3 +67,9 @@ pub fn Ladder.close(edit self, bucket: BucketId) {
 pub fn Ladder.relabel(edit self, bucket: BucketId, count: Int) {
   @rungs[bucket].level = @rungs[ground].level + count
 }
+
+// Lowers every count by an amount that's less than the lowest of them.
+pub fn Ladder.lower_all(edit self, amount: Int) {
+  // The ground only rises while there's a rung above it, so no amount can make a level overflow.
+  if @higher(ground) != ground { @rungs[ground].level += amount }
+}

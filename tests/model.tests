@@ -20,7 +20,7 @@ fn Model.keys_at(self, count: Int?) -> List<Int> {
   @rows.filter(row => row.count == count).map(row => row.key)
 }
 
-type Step = up(Int) | down(Int) | remove(Int)
+type Step = up(Int) | down(Int) | remove(Int) | lower_all(Int)
 
 fn take_step(edit tally: Tally<Int>, edit model: Model, step: Step) {
   match step {
@@ -37,6 +37,12 @@ fn take_step(edit tally: Tally<Int>, edit model: Model, step: Step) {
       had = model.count(key)
       model.set(key, 0)
       expect tally.remove(key) == if had > 0 { some(had) } else { none }
+    }
+    :lower_all(amount) => {
+      for edit row in model.rows { row.count -= amount }
+      ran_out = model.rows.filter(row => row.count <= 0).sorted_by(row => row.count)
+      model.rows.retain(row => row.count > 0)
+      expect tally.lower_all(amount) == ran_out.map(row => row.key)
     }
   }
 }
@@ -69,7 +75,7 @@ fn explore(tally: Tally<Int>, model: Model, depth: Int) {
   expect_same(tally, model, 3)
   if depth == 0 { return }
   for key in 0..3 {
-    for step in [Step.up(key), :down(key), :remove(key)] {
+    for step in [Step.up(key), :down(key), :remove(key), :lower_all(key)] {
       var next_tally = copy tally, next_model = copy model
       take_step(edit next_tally, edit next_model, step)
 
@@ -93,6 +99,7 @@ test "long random runs agree with a plain list" (seed: u32, size: u8) {
     up_percent = if turn % 200 < 130 { 80 } else { 25 }
     step: Step = match rng.below(100) {
       0..=2 => :remove(key)
+      3..=4 => :lower_all(rng.below(4))
       roll if roll < up_percent => :up(key)
       else => :down(key)
     }
