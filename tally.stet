@@ -17,6 +17,7 @@ pub type Tally<K: Key + Copy + Owned> {
   keys: Map<K, ()>,
   counts: Counts,
 }
+  claim @counts.is_valid() and @counts.size() == @keys.size
 
 pub fn Tally.new() -> Tally<K> { Tally { keys: Map(), counts: Counts.new() } }
 

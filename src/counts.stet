@@ -2,11 +2,13 @@
 // the slots with that count. A slot whose count reaches zero is removed.
 
 import ./ladder { BucketId, Ladder, ground }
-import ./queues { Queues, Slot }
+import ./queues { Queues, Slot, no_slot }
 
 pub type Counts { pub readonly ladder: Ladder, pub readonly queues: Queues }
 
 pub fn Counts.new() -> Counts {
+  claim result.is_valid() and result.size() == 0
+
   var queues = Queues.new()
   queues.add_queue()  // This is the ground's, which stays empty.
   Counts { ladder: Ladder.new(), queues }
@@ -16,6 +18,11 @@ pub fn Counts.count(self, slot: Slot) -> Int { @ladder.count(@queues.queue_of(sl
 
 // Adds a slot with the next number, and a count of one.
 pub fn Counts.push(edit self) {
+  proved require @is_valid() and @size() < no_slot
+  claim @is_valid() and @size() == old @size() + 1
+  claim @is_last_at(old @size(), 1)
+  claim every slot in 0..old @size() { @keeps(slot, old self, slot) }
+
   lowest = @ladder.higher(ground)
   bucket = if @ladder.count(lowest) == 1 { lowest } else { @open_above(ground, 1) }
   @queues.push(bucket)
@@ -23,6 +30,11 @@ pub fn Counts.push(edit self) {
 
 // Adds one to a slot's count, and returns the new count.
 pub fn Counts.step_up(edit self, slot: Slot) -> Int {
+  proved require @is_valid() and slot < @size()
+  claim @is_valid() and @size() == old @size()
+  claim result == (old self).count_of(slot) + 1 and @is_last_at(slot, result)
+  claim every other in 0..@size() { other == slot or @keeps(other, old self, other) }
+
   bucket = @queues.queue_of(slot)
   count = @ladder.count(bucket) + 1
   @slide(slot, count, @ladder.higher(bucket), bucket)
@@ -31,6 +43,16 @@ pub fn Counts.step_up(edit self, slot: Slot) -> Int {
 
 // Takes one from a slot's count, and returns the new count. If that's zero, it removes the slot.
 pub fn Counts.step_down(edit self, slot: Slot) -> Int {
+  proved require @is_valid() and slot < @size()
+  claim @is_valid() and result == (old self).count_of(slot) - 1
+  claim if result == 0 {
+    @has_removed(slot, old self)
+  } else {
+    @size() == old @size()
+      and @is_last_at(slot, result)
+      and every other in 0..@size() { other == slot or @keeps(other, old self, other) }
+  }
+
   bucket = @queues.queue_of(slot)
   count = @ladder.count(bucket) - 1
   lower = @ladder.lower(bucket)
@@ -40,6 +62,9 @@ pub fn Counts.step_down(edit self, slot: Slot) -> Int {
 
 // Removes a slot, whatever its count. The highest slot takes its number.
 pub fn Counts.swap_remove(edit self, slot: Slot) {
+  proved require @is_valid() and slot < @size()
+  claim @is_valid() and @has_removed(slot, old self)
+
   bucket = @queues.queue_of(slot)
   @queues.swap_remove(slot)
   if @queues.size(bucket) == 0 { @ladder.close(bucket) }
@@ -47,16 +72,44 @@ pub fn Counts.swap_remove(edit self, slot: Slot) {
 
 // Returns the first slot with the lowest count, unless that count is above the limit.
 pub fn Counts.first_up_to(self, limit: Int) -> Slot? {
+  proved require @is_valid()
+  claim if result is some(first) {
+    first < @size()
+      and @count_of(first) <= limit
+      and every slot in 0..@size() { slot == first or @ranks_before(first, slot) }
+  } else {
+    every slot in 0..@size() { @count_of(slot) > limit }
+  }
+
   lowest = @ladder.higher(ground)
   if lowest != ground and @ladder.count(lowest) <= limit { @queues.first(lowest) } else { none }
 }
 
 // Lowers every count by an amount that's less than the lowest of them.
-pub fn Counts.lower_all(edit self, amount: Int) { @ladder.lower_all(amount) }
+pub fn Counts.lower_all(edit self, amount: Int) {
+  proved require @is_valid() and amount >= 0
+  proved require every slot in 0..@size() { @count_of(slot) > amount }
+  claim @is_valid() and identical(@queues, old @queues)
+  claim every slot in 0..@size() { @count_of(slot) == (old self).count_of(slot) - amount }
+
+  @ladder.lower_all(amount)
+}
 
 // Gives a slot a count that's next to its own. `neighbor` is the next bucket in that direction, and
 // `below` is the lower of that one and the slot's.
 inline fn Counts.slide(edit self, slot: Slot, count: Int, neighbor: BucketId, below: BucketId) {
+  proved require @is_valid() and slot < @size() and count > 0
+  proved require if count == @count_of(slot) + 1 {
+    below == @queues.queue_of(slot) and neighbor == @ladder.higher(below)
+  } else {
+    count == @count_of(slot) - 1
+      and neighbor == @ladder.lower(@queues.queue_of(slot))
+      and below == neighbor
+  }
+
+  claim @is_valid() and @size() == old @size() and @is_last_at(slot, count)
+  claim every other in 0..@size() { other == slot or @keeps(other, old self, other) }
+
   bucket = @queues.queue_of(slot)
   is_alone = @queues.size(bucket) == 1
   if @ladder.count(neighbor) == count {
@@ -72,7 +125,52 @@ inline fn Counts.slide(edit self, slot: Slot, count: Int, neighbor: BucketId, be
 }
 
 fn Counts.open_above(edit self, lower: BucketId, count: Int) -> BucketId {
+  proved require @ladder.is_valid() and @ladder.is_open(lower)
+  proved require @ladder.fits_between(lower, count, @ladder.higher(lower)) and @queues.is_valid()
+
   bucket = @ladder.open_above(lower, count)
   if bucket == @queues.queue_count() { @queues.add_queue() }
   bucket
+}
+
+// The claims are written in these terms.
+
+pub spec fn Counts.size(self) -> Int { @queues.slot_count() }
+
+pub spec fn Counts.count_of(self, slot: Int) -> Int { @ladder.count_of(@queues.home(slot)) }
+
+// A lower count ranks first, and then an earlier arrival.
+pub spec fn Counts.ranks_before(self, a: Int, b: Int) -> Bool {
+  @count_of(a) < @count_of(b)
+    or (@count_of(a) == @count_of(b) and @queues.arrival(a) < @queues.arrival(b))
+}
+
+// The slot has the count and the place in line that a slot had before.
+pub spec fn Counts.keeps(self, slot: Int, before: Counts, was: Int) -> Bool {
+  @count_of(slot) == before.count_of(was) and @queues.arrival(slot) == before.queues.arrival(was)
+}
+
+pub spec fn Counts.is_last_at(self, slot: Int, count: Int) -> Bool {
+  @count_of(slot) == count and every other in 0..@size() {
+    if other != slot and @count_of(other) == count { @ranks_before(other, slot) }
+  }
+}
+
+pub spec fn Counts.has_removed(self, slot: Int, before: Counts) -> Bool {
+  @size() == before.size() - 1 and every other in 0..@size() {
+    @keeps(other, before, if other == slot { @size() } else { other })
+  }
+}
+
+// Each slot is in an open bucket above the ground, and each such bucket has a slot.
+pub spec fn Counts.is_valid(self) -> Bool {
+  @ladder.is_valid()
+    and @queues.is_valid()
+    and @queues.queue_count() == @ladder.capacity()
+    and (every slot in 0..@size() {
+      @queues.home(slot) != ground and @ladder.is_open(@queues.home(slot))
+    })
+    and every bucket in 1..@ladder.capacity() {
+      if @ladder.is_open(bucket) { not @queues.is_empty(bucket) }
+    }
 }

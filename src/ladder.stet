@@ -15,6 +15,8 @@ type Rung { level: Int, lower: BucketId, higher: BucketId }
 pub type Ladder { rungs: List<Rung>, closed: List<BucketId> }
 
 pub fn Ladder.new() -> Ladder {
+  claim result.is_valid() and result.capacity() == 1
+
   Ladder { rungs: [Rung { level: 0, lower: ground, higher: ground }], closed: [] }
 }
 
@@ -29,16 +31,32 @@ pub fn Ladder.lower(self, bucket: BucketId) -> BucketId { @rungs[bucket].lower }
 // Returns the bucket for a count, or the ground if there's none. It walks from the end whose count
 // is nearer.
 pub fn Ladder.find(self, count: Int) -> BucketId {
+  proved require @is_valid()
+  claim @is_open(result) and (result == ground or @count_of(result) == count)
+  claim every bucket in 0..@capacity() {
+    if @is_open(bucket) and @count_of(bucket) == count { result == bucket }
+  }
+
   lowest = @higher(ground)
   highest = @lower(ground)
   if not @count(lowest) <= count <= @count(highest) { return ground }
 
   var bucket = lowest
   if count - @count(lowest) <= @count(highest) - count {
-    while @count(bucket) < count { bucket = @higher(bucket) }
+    while @count(bucket) < count {
+      invariant @is_open(bucket) and (bucket == lowest or @count_of(@rungs[bucket].lower) < count)
+      decreases @count_of(highest) - @count_of(bucket)
+
+      bucket = @higher(bucket)
+    }
   } else {
     bucket = highest
-    while @count(bucket) > count { bucket = @lower(bucket) }
+    while @count(bucket) > count {
+      invariant @is_open(bucket) and (bucket == highest or @count_of(@rungs[bucket].higher) > count)
+      decreases @count_of(bucket)
+
+      bucket = @lower(bucket)
+    }
   }
 
   if @count(bucket) == count { bucket } else { ground }
@@ -47,6 +65,11 @@ pub fn Ladder.find(self, count: Int) -> BucketId {
 // Opens a bucket just above another, for a count that fits there. It reuses a closed bucket's
 // number if there is one, and otherwise takes the next new number.
 pub fn Ladder.open_above(edit self, lower: BucketId, count: Int) -> BucketId {
+  proved require @is_valid() and @is_open(lower) and @fits_between(lower, count, @higher(lower))
+  claim @is_valid() and @is_open(result) and @count_of(result) == count
+  claim not (old self).is_open(result) and @keeps_all_but(old self, result)
+  claim @capacity() == max(old @capacity(), result + 1) and result <= old @capacity()
+
   higher = @rungs[lower].higher
   rung = Rung { level: @rungs[ground].level + count, lower, higher }
   bucket = @closed.pop() else u32(@rungs.size)
@@ -57,6 +80,10 @@ pub fn Ladder.open_above(edit self, lower: BucketId, count: Int) -> BucketId {
 }
 
 pub fn Ladder.close(edit self, bucket: BucketId) {
+  proved require @is_valid() and @is_open(bucket) and bucket != ground
+  claim @is_valid() and not @is_open(bucket)
+  claim @keeps_all_but(old self, bucket) and @capacity() == old @capacity()
+
   Rung { lower, higher, .. } = @rungs[bucket]
   @rungs[lower].higher = higher
   @rungs[higher].lower = lower
@@ -65,11 +92,85 @@ pub fn Ladder.close(edit self, bucket: BucketId) {
 
 // Gives a bucket another count, which has to be between its neighbors' too.
 pub fn Ladder.relabel(edit self, bucket: BucketId, count: Int) {
+  proved require @is_valid() and @is_open(bucket) and bucket != ground
+  proved require @fits_between(@lower(bucket), count, @higher(bucket))
+  claim @is_valid() and @is_open(bucket) and @count_of(bucket) == count
+  claim @keeps_all_but(old self, bucket) and @capacity() == old @capacity()
+
   @rungs[bucket].level = @rungs[ground].level + count
 }
 
 // Lowers every count by an amount that's less than the lowest of them.
 pub fn Ladder.lower_all(edit self, amount: Int) {
+  proved require @is_valid() and amount >= 0
+  proved require @higher(ground) == ground or amount < @count_of(@higher(ground))
+  claim @is_valid() and @capacity() == old @capacity()
+  claim every bucket in 1..@capacity() {
+    @is_open(bucket) == (old self).is_open(bucket)
+      and if @is_open(bucket) { @count_of(bucket) == (old self).count_of(bucket) - amount }
+  }
+
   // The ground only rises while there's a rung above it, so no amount can make a level overflow.
   if @higher(ground) != ground { @rungs[ground].level += amount }
+}
+
+// The claims are written in these terms.
+
+// Every bucket's number is below this, whether it's open or closed.
+pub spec fn Ladder.capacity(self) -> Int { @rungs.size }
+
+pub spec fn Ladder.is_open(self, bucket: Int) -> Bool {
+  0 <= bucket < @rungs.size and every other in @closed { other != bucket }
+}
+
+pub spec fn Ladder.count_of(self, bucket: Int) -> Int {
+  if 0 <= bucket < @rungs.size { @rungs[bucket].level - @rungs[ground].level } else { 0 }
+}
+
+pub spec fn Ladder.fits_between(self, lower: Int, count: Int, higher: Int) -> Bool {
+  @count_of(lower) < count and (higher == ground or count < @count_of(higher))
+}
+
+pub spec fn Ladder.keeps_all_but(self, before: Ladder, changed: Int) -> Bool {
+  every bucket in 0..@capacity() {
+    if bucket != changed {
+      @is_open(bucket) == before.is_open(bucket) and @count_of(bucket) == before.count_of(bucket)
+    }
+  }
+}
+
+pub spec fn Ladder.is_valid(self) -> Bool {
+  @is_open(ground)
+    and @rungs.size <= 1 << 32
+    and @rungs[ground].level >= 0
+    and (every bucket in @closed { bucket < @rungs.size })
+    and (every j in 0..@closed.size {
+      every i in 0..j { @closed[i] != @closed[j] }
+    })
+    and (every bucket in 0..@rungs.size {
+      if @is_open(bucket) { @is_linked(bucket) }
+    })
+    and every a in 0..@rungs.size {
+      every b in 0..@rungs.size {
+        if @is_open(a) and @is_open(b) { @are_in_order(a, b) }
+      }
+    }
+}
+
+// The bucket's neighbors link back to it, and its count is between theirs.
+spec fn Ladder.is_linked(self, bucket: Int) -> Bool {
+  Rung { lower, higher, .. } = @rungs.get(bucket) else return false
+  @is_open(lower)
+    and @rungs[lower].higher == bucket
+    and @is_open(higher)
+    and @rungs[higher].lower == bucket
+    and (bucket == ground
+      or (@count_of(bucket) > 0 and @fits_between(lower, @count_of(bucket), higher)))
+}
+
+// No two buckets have the same count, and no link passes over a bucket.
+spec fn Ladder.are_in_order(self, a: Int, b: Int) -> Bool {
+  Rung { higher, .. } = @rungs.get(a) else return false
+  if @count_of(a) == @count_of(b) { return a == b }
+  @count_of(a) > @count_of(b) or (higher != ground and @count_of(higher) <= @count_of(b))
 }

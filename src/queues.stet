@@ -12,9 +12,16 @@ pub const no_slot: Slot = 0xffff_ffff
 type Link { queue: QueueId, previous: Slot, next: Slot }
 type Queue { first: Slot = no_slot, last: Slot = no_slot, size: u32 = 0 }
 
-pub type Queues { links: List<Link>, queues: List<Queue> }
+// When each slot joined its queue, by a clock that ticks once for each arrival.
+spec data History { now: Int, arrivals: List<Int> }
 
-pub fn Queues.new() -> Queues { Queues { links: [], queues: [] } }
+pub type Queues { links: List<Link>, queues: List<Queue>, history: ProofOnly<History> }
+
+pub fn Queues.new() -> Queues {
+  claim result.is_valid() and result.slot_count() == 0 and result.queue_count() == 0
+
+  Queues { links: [], queues: [], history: proof_only(History { now: 0, arrivals: [] }) }
+}
 
 pub fn Queues.slot_count(self) -> Size { @links.size }
 
@@ -31,25 +38,80 @@ pub fn Queues.first(self, queue: QueueId) -> Slot { @queues[queue].first }
 pub fn Queues.next(self, slot: Slot) -> Slot { @links[slot].next }
 
 // Adds an empty queue, with the next number.
-pub fn Queues.add_queue(edit self) { @queues.push(Queue {}) }
+pub fn Queues.add_queue(edit self) {
+  proved require @is_valid()
+  claim @is_valid() and @queue_count() == old @queue_count() + 1
+  claim @slot_count() == old @slot_count()
+  claim every slot in 0..@slot_count() { @keeps(slot, old self, slot) }
+
+  @queues.push(Queue {})
+}
 
 // Adds a slot with the next number, at the back of a queue.
 pub fn Queues.push(edit self, queue: QueueId) {
+  proved require @is_valid() and queue < @queue_count() and @slot_count() < no_slot
+  claim @is_valid() and @queue_count() == old @queue_count()
+  claim @slot_count() == old @slot_count() + 1 and @is_last_in(old @slot_count(), queue)
+  claim every slot in 0..old @slot_count() { @keeps(slot, old self, slot) }
+
   slot = Slot(@links.size)
   @links.push(Link { queue, previous: no_slot, next: no_slot })
+  @history = proof_only(History { ..@history, arrivals: @history.arrivals + [0] })
   @link_last(slot, queue)
 }
 
 // Moves a slot to the back of a queue.
 pub fn Queues.move(edit self, slot: Slot, queue: QueueId) {
+  proved require @is_valid() and slot < @slot_count() and queue < @queue_count()
+  claim @is_valid() and @queue_count() == old @queue_count()
+  claim @slot_count() == old @slot_count() and @is_last_in(slot, queue)
+  claim every other in 0..@slot_count() { other == slot or @keeps(other, old self, other) }
+
   @unlink(slot)
   @link_last(slot, queue)
 }
 
 // Removes a slot. The highest slot takes its number, and keeps its own place in line.
 pub fn Queues.swap_remove(edit self, slot: Slot) {
+  proved require @is_valid() and slot < @slot_count()
+  claim @is_valid() and @has_removed(slot, old self)
+
   @unlink(slot)
+  @fill_gap(slot)
+}
+
+fn Queues.link_last(edit self, slot: Slot, queue: QueueId) {
+  proved require @is_valid_without(slot) and slot < @slot_count() and queue < @queue_count()
+  claim @is_valid() and @queue_count() == old @queue_count() and @slot_count() == old @slot_count()
+  claim @is_last_in(slot, queue)
+  claim every other in 0..@slot_count() { other == slot or @keeps(other, old self, other) }
+
+  previous = @queues[queue].last
+  @links[slot].queue = queue
+  @join(queue, previous, slot)
+  @join(queue, slot, no_slot)
+  @queues[queue].size += 1
+  @history = proof_only(@history.with_arrival(slot))
+}
+
+fn Queues.unlink(edit self, slot: Slot) {
+  proved require @is_valid() and slot < @slot_count()
+  claim @is_valid_without(slot)
+  claim @queue_count() == old @queue_count() and @slot_count() == old @slot_count()
+  claim every other in 0..@slot_count() { @keeps(other, old self, other) }
+
+  Link { queue, previous, next } = @links[slot]
+  @join(queue, previous, next)
+  @queues[queue].size -= 1
+}
+
+// Moves the highest slot's link over an unlinked one, and tells its neighbors.
+fn Queues.fill_gap(edit self, slot: Slot) {
+  proved require @is_valid_without(slot) and slot < @slot_count()
+  claim @is_valid() and @has_removed(slot, old self)
+
   _ = @links.swap_remove(slot)
+  @history = proof_only(@history.swap_removed(slot))
   if slot < @links.size {
     Link { queue, previous, next } = @links[slot]
     @join(queue, previous, slot)
@@ -57,22 +119,115 @@ pub fn Queues.swap_remove(edit self, slot: Slot) {
   }
 }
 
-fn Queues.link_last(edit self, slot: Slot, queue: QueueId) {
-  previous = @queues[queue].last
-  @links[slot].queue = queue
-  @join(queue, previous, slot)
-  @join(queue, slot, no_slot)
-  @queues[queue].size += 1
-}
-
-fn Queues.unlink(edit self, slot: Slot) {
-  Link { queue, previous, next } = @links[slot]
-  @join(queue, previous, next)
-  @queues[queue].size -= 1
-}
-
 // Puts one slot directly behind another. Either may be no_slot, for that end of the queue.
 inline fn Queues.join(edit self, queue: QueueId, front: Slot, back: Slot) {
   if front == no_slot { @queues[queue].first = back } else { @links[front].next = back }
   if back == no_slot { @queues[queue].last = front } else { @links[back].previous = front }
+}
+
+// The claims are written in these terms.
+
+// The queue that a slot is in.
+pub spec fn Queues.home(self, slot: Int) -> Int {
+  if 0 <= slot < @links.size { @links[slot].queue } else { -1 }
+}
+
+// When a slot joined its queue.
+pub spec fn Queues.arrival(self, slot: Int) -> Int {
+  if 0 <= slot < @history.arrivals.size { @history.arrivals[slot] } else { -1 }
+}
+
+pub spec fn Queues.is_empty(self, queue: Int) -> Bool {
+  not 0 <= queue < @queues.size or @queues[queue].first == no_slot
+}
+
+// The slot has the queue and the place in line that a slot had before.
+pub spec fn Queues.keeps(self, slot: Int, before: Queues, was: Int) -> Bool {
+  @home(slot) == before.home(was) and @arrival(slot) == before.arrival(was)
+}
+
+pub spec fn Queues.is_last_in(self, slot: Int, queue: Int) -> Bool {
+  @home(slot) == queue and every other in 0..@slot_count() {
+    if other != slot and @home(other) == queue { @arrival(other) < @arrival(slot) }
+  }
+}
+
+pub spec fn Queues.has_removed(self, slot: Int, before: Queues) -> Bool {
+  @queue_count() == before.queue_count()
+    and @slot_count() == before.slot_count() - 1
+    and every other in 0..@slot_count() {
+      @keeps(other, before, if other == slot { @slot_count() } else { other })
+    }
+}
+
+spec fn History.with_arrival(self, slot: Int) -> History {
+  History { now: @now + 1, arrivals: @arrivals.with_item_at(slot, @now) }
+}
+
+spec fn History.swap_removed(self, slot: Int) -> History {
+  last = @arrivals.last() else return self
+  History { now: @now, arrivals: @arrivals.with_item_at(slot, last)[..@arrivals.size - 1] }
+}
+
+pub spec fn Queues.is_valid(self) -> Bool { @is_valid_without(no_slot) }
+
+// All is in order, except that one slot may be loose: no queue counts it, and nothing links to it.
+spec fn Queues.is_valid_without(self, loose: Int) -> Bool {
+  @links.size <= no_slot
+    and @history.arrivals.size == @links.size
+    and (every slot in 0..@links.size { slot == loose or @is_linked(slot, loose) })
+    and (every queue in 0..@queues.size { @has_true_ends(queue, loose) })
+    and (every queue in 0..@queues.size {
+      @queues[queue].size + Int(@home(loose) == queue) == @links.count(link => link.queue == queue)
+    })
+    and every a in 0..@links.size {
+      every b in 0..@links.size {
+        if a != loose and b != loose and @home(a) == @home(b) { @are_in_order(a, b) }
+      }
+    }
+}
+
+// The slot's neighbors link back to it, and it arrived between them.
+spec fn Queues.is_linked(self, slot: Int, loose: Int) -> Bool {
+  Link { queue, previous, next } = @links.get(slot) else return false
+  Queue { first, last, .. } = @queues.get(queue) else return false
+  @arrival(slot) < @history.now
+    and first != no_slot
+    and @arrival(first) <= @arrival(slot)
+    and last != no_slot
+    and @arrival(slot) <= @arrival(last)
+    and (if previous == no_slot {
+      first == slot
+    } else {
+      previous != loose
+        and @home(previous) == queue
+        and @links[previous].next == slot
+        and @arrival(previous) < @arrival(slot)
+    })
+    and (if next == no_slot {
+      last == slot
+    } else {
+      next != loose
+        and @home(next) == queue
+        and @links[next].previous == slot
+        and @arrival(slot) < @arrival(next)
+    })
+}
+
+spec fn Queues.has_true_ends(self, queue: Int, loose: Int) -> Bool {
+  Queue { first, last, .. } = @queues.get(queue) else return false
+  if first == no_slot or last == no_slot { return first == last }
+  first != loose
+    and last != loose
+    and @home(first) == queue
+    and @links[first].previous == no_slot
+    and @home(last) == queue
+    and @links[last].next == no_slot
+}
+
+// Of two slots in one queue, one arrived first, and its link doesn't pass over the other.
+spec fn Queues.are_in_order(self, a: Int, b: Int) -> Bool {
+  Link { next, .. } = @links.get(a) else return false
+  if @arrival(a) == @arrival(b) { return a == b }
+  @arrival(a) > @arrival(b) or (next != no_slot and @arrival(next) <= @arrival(b))
 }
