@@ -19,7 +19,11 @@ pub type Tally<K: Key + Copy + Owned> {
 }
   claim @counts.is_valid() and @counts.size() == @keys.size
 
-pub fn Tally.new() -> Tally<K> { Tally { keys: Map(), counts: Counts.new() } }
+pub fn Tally.new() -> Tally<K> {
+  claim every key: K { result.count(key) == 0 }
+
+  Tally { keys: Map(), counts: Counts.new() }
+}
 
 // Returns the number of keys whose count is above zero.
 pub fn Tally.size(self) -> Size { @keys.size }
@@ -28,12 +32,18 @@ pub fn Tally.is_empty(self) -> Bool { @keys.is_empty() }
 
 // Returns a key's count, which is zero if it isn't in the tally.
 pub fn Tally.count(self, key: K) -> Int {
+  claim result >= 0 and (result > 0) == @keys.has(key)
+
   position = @keys.position(key) else return 0
   @counts.count(Slot(position))
 }
 
 // Adds one to a key's count, and returns the new count.
 pub fn Tally.increment(edit self, key: K) -> ignorable Int {
+  claim result == (old self).count(key) + 1 and @count(key) == result
+  claim every other: K { other == key or @keeps(other, old self) }
+  claim @is_last_of_its_ties(key)
+
   known = @keys.size
   position = @keys.position_or_insert(key, ())
   if position < known { return @counts.step_up(Slot(position)) }
@@ -44,6 +54,11 @@ pub fn Tally.increment(edit self, key: K) -> ignorable Int {
 // Takes one from a key's count, and returns the new count. At zero, the key leaves the tally. If it
 // wasn't there, this changes nothing and returns none.
 pub fn Tally.decrement(edit self, key: K) -> ignorable Int? {
+  claim @count(key) == max((old self).count(key) - 1, 0)
+  claim if (old self).count(key) > 0 { result == @count(key) } else { result is none }
+  claim every other: K { other == key or @keeps(other, old self) }
+  claim @count(key) == 0 or @is_last_of_its_ties(key)
+
   position = try @keys.position(key)
   count = @counts.step_down(Slot(position))
   if count == 0 { @keys.swap_remove(key) }
@@ -52,6 +67,10 @@ pub fn Tally.decrement(edit self, key: K) -> ignorable Int? {
 
 // Drops a key and returns the count that it had, or none if it wasn't there.
 pub fn Tally.remove(edit self, key: K) -> ignorable Int? {
+  claim @count(key) == 0
+  claim if (old self).count(key) > 0 { result == (old self).count(key) } else { result is none }
+  claim every other: K { other == key or @keeps(other, old self) }
+
   slot = Slot(try @keys.position(key))
   count = @counts.count(slot)
   @counts.swap_remove(slot)
@@ -62,8 +81,26 @@ pub fn Tally.remove(edit self, key: K) -> ignorable Int? {
 // Lowers every count, and removes and returns the keys that ran out. Those with lower counts come
 // first, and tied keys stay in order. Its time depends only on how many keys it returns.
 pub fn Tally.lower_all(edit self, amount: Amount = 1) -> List<K> {
+  claim every key: K { result.has(key) == (0 < (old self).count(key) <= amount) }
+  claim (old self).is_ranked(result)
+  claim every key: K { @count(key) == max((old self).count(key) - amount, 0) }
+  claim every key: K { @count(key) == 0 or @arrival(key) == (old self).arrival(key) }
+
   var ran_out = List<K>()
   while @counts.first_up_to(amount) is some(slot) {
+    invariant @counts.is_valid() and @counts.size() == @keys.size
+    invariant every key: K {
+      if ran_out.has(key) { @count(key) == 0 } else { @keeps(key, old self) }
+    }
+
+    invariant every key in ran_out { 0 < (old self).count(key) <= amount }
+    invariant (old self).is_ranked(ran_out)
+    invariant every gone in ran_out {
+      every key: K { @count(key) == 0 or (old self).ranks_before(gone, key) }
+    }
+
+    decreases @keys.size
+
     key: K = @keys.key_at(slot)
     @counts.swap_remove(slot)
     @keys.swap_remove(key)
@@ -75,10 +112,23 @@ pub fn Tally.lower_all(edit self, amount: Amount = 1) -> List<K> {
 }
 
 // Returns the highest count, or none if the tally is empty.
-pub fn Tally.highest(self) -> Int? { @count_in(@counts.ladder.lower(ground)) }
+pub fn Tally.highest(self) -> Int? {
+  claim every key: K { @count(key) <= (result else 0) }
+  claim if result is some(count) { count > 0 and @is_in_use(count) }
+
+  @count_in(@counts.ladder.lower(ground))
+}
 
 // Returns the lowest count above zero, or none if the tally is empty.
-pub fn Tally.lowest(self) -> Int? { @count_in(@counts.ladder.higher(ground)) }
+pub fn Tally.lowest(self) -> Int? {
+  claim every key: K {
+    @count(key) == 0 or (result is some(count) and count <= @count(key))
+  }
+
+  claim if result is some(count) { count > 0 and @is_in_use(count) }
+
+  @count_in(@counts.ladder.higher(ground))
+}
 
 // Returns the keys with the highest count.
 pub fn Tally.leaders(self) -> Keys<K> { @keys_in(@counts.ladder.lower(ground)) }
@@ -105,6 +155,14 @@ fn Tally.keys_in(self, bucket: BucketId) -> Keys<K> {
 }
 
 fn Tally.count_in(self, bucket: BucketId) -> Int? {
+  proved require @counts.ladder.is_open(bucket)
+  claim if result is some(count) { count > 0 and @is_in_use(count) }
+  claim if bucket == ground { result is none } else { result == @counts.ladder.count_of(bucket) }
+
+  spec first = @counts.queues.first(bucket)
+  prove bucket == ground
+    or (first < @keys.size and @count(@keys.key_at(first)) == @counts.ladder.count_of(bucket))
+
   if bucket == ground { none } else { @counts.ladder.count(bucket) }
 }
 
@@ -156,4 +214,38 @@ pub Buckets<K> is Iterator {
       members: @tally.keys_in(bucket),
     }
   }
+}
+
+// The claims are written in these terms.
+
+// When a key reached its count. It only means something beside the arrival of a tied key.
+pub spec fn Tally.arrival(self, key: K) -> Int {
+  if @keys.position(key) is some(slot) { @counts.queues.arrival(slot) } else { -1 }
+}
+
+// The key has the count and the place in line that it had before.
+pub spec fn Tally.keeps(self, key: K, before: Tally<K>) -> Bool {
+  @count(key) == before.count(key) and @arrival(key) == before.arrival(key)
+}
+
+// A lower count ranks first, and then an earlier arrival.
+pub spec fn Tally.ranks_before(self, a: K, b: K) -> Bool {
+  @count(a) < @count(b) or (@count(a) == @count(b) and @arrival(a) < @arrival(b))
+}
+
+// The keys are in order of rank, so none is there twice.
+pub spec fn Tally.is_ranked(self, keys: [K]) -> Bool {
+  every j in 0..keys.size {
+    every i in 0..j { @ranks_before(keys[i], keys[j]) }
+  }
+}
+
+pub spec fn Tally.is_last_of_its_ties(self, key: K) -> Bool {
+  every other: K {
+    if other != key and @count(other) == @count(key) { @arrival(other) < @arrival(key) }
+  }
+}
+
+pub spec fn Tally.is_in_use(self, count: Int) -> Bool {
+  any slot in 0..@keys.size { @count(@keys.key_at(slot)) == count }
 }
