@@ -131,26 +131,55 @@ pub fn Tally.lowest(self) -> Int? {
 }
 
 // Returns the keys with the highest count.
-pub fn Tally.leaders(self) -> Keys<K> { @keys_in(@counts.ladder.lower(ground)) }
+pub fn Tally.leaders(self) -> Keys<K> {
+  claim result.lists(self, @highest() else 0)
+
+  @keys_in(@counts.ladder.lower(ground))
+}
 
 // Returns the keys with the lowest count above zero.
-pub fn Tally.laggards(self) -> Keys<K> { @keys_in(@counts.ladder.higher(ground)) }
+pub fn Tally.laggards(self) -> Keys<K> {
+  claim result.lists(self, @lowest() else 0)
+
+  @keys_in(@counts.ladder.higher(ground))
+}
 
 // Returns the keys with a given count. There are none at zero or below. To find them, it walks the
 // buckets from the nearer extreme.
-pub fn Tally.keys_at(self, count: Int) -> Keys<K> { @keys_in(@counts.ladder.find(count)) }
+pub fn Tally.keys_at(self, count: Int) -> Keys<K> {
+  claim result.lists(self, count)
+
+  @keys_in(@counts.ladder.find(count))
+}
 
 // Returns the number of keys with a given count. It finds their bucket as `keys_at` does, but
 // doesn't visit them.
-pub fn Tally.size_at(self, count: Int) -> Size { @counts.queues.size(@counts.ladder.find(count)) }
+pub fn Tally.size_at(self, count: Int) -> Size {
+  claim result == @number_at(count)
+
+  bucket = @counts.ladder.find(count)
+  proof size_is_true(self, bucket)
+  @counts.queues.size(bucket)
+}
 
 // Returns a bucket for each count in use, from the lowest up.
-pub fn Tally.ascending(self) -> Buckets<K> { Buckets { tally: self, is_ascending: true } }
+pub fn Tally.ascending(self) -> Buckets<K> {
+  claim identical(result.tally, self) and result.is_ascending and result.latest == ground
+
+  Buckets { tally: self, is_ascending: true }
+}
 
 // Returns a bucket for each count in use, from the highest down.
-pub fn Tally.descending(self) -> Buckets<K> { Buckets { tally: self, is_ascending: false } }
+pub fn Tally.descending(self) -> Buckets<K> {
+  claim identical(result.tally, self) and not result.is_ascending and result.latest == ground
+
+  Buckets { tally: self, is_ascending: false }
+}
 
 fn Tally.keys_in(self, bucket: BucketId) -> Keys<K> {
+  proved require @counts.ladder.is_open(bucket)
+  claim result.lists(self, @counts.ladder.count_of(bucket))
+
   Keys { tally: self, slot: @counts.queues.first(bucket) }
 }
 
@@ -159,19 +188,27 @@ fn Tally.count_in(self, bucket: BucketId) -> Int? {
   claim if result is some(count) { count > 0 and @is_in_use(count) }
   claim if bucket == ground { result is none } else { result == @counts.ladder.count_of(bucket) }
 
-  spec first = @counts.queues.first(bucket)
-  prove bucket == ground
-    or (first < @keys.size and @count(@keys.key_at(first)) == @counts.ladder.count_of(bucket))
-
+  proof count_is_in_use(self, bucket)
   if bucket == ground { none } else { @counts.ladder.count(bucket) }
 }
 
 // An iterator over the keys at one count, in the order that they reached it. It borrows the tally,
 // so to change the tally in a loop, go through its `list()`.
 pub type Keys<K: Key + Copy + Owned> { tally: read Tally<K>, slot: Slot }
+  claim @slot == no_slot or @slot < @tally.keys.size
 
 pub Keys<K> is Iterator {
   fn next(edit self) -> read K? {
+    claim identical(@tally, old @tally)
+    claim if result is some(first) {
+      (old self).has_left(first) and every key: K {
+        @has_left(key) == ((old self).has_left(key) and key != first)
+          and if @has_left(key) { @tally.ranks_before(first, key) }
+      }
+    } else {
+      every key: K { not (old self).has_left(key) and not @has_left(key) }
+    }
+
     if @slot == no_slot { return none }
     slot = @slot
     @slot = @tally.counts.queues.next(slot)
@@ -181,8 +218,25 @@ pub Keys<K> is Iterator {
 
 // Copies the remaining keys into a list, which no longer borrows the tally.
 pub fn Keys.list(take self) -> List<K> {
+  claim every key: K { result.has(key) == (old self).has_left(key) }
+  claim (old @tally).is_ranked(result)
+
   var keys = List<K>()
-  while @next() is some(key) { keys.push(key) }
+  while @next() is some(key) {
+    invariant identical(@tally, old @tally) and @tally.is_ranked(keys)
+    invariant every other: K {
+      (old self).has_left(other) == (keys.has(other) or @has_left(other))
+    }
+
+    invariant every listed in keys {
+      every other: K {
+        if @has_left(other) { @tally.ranks_before(listed, other) }
+      }
+    }
+
+    keys.push(key)
+  }
+
   keys
 }
 
@@ -193,7 +247,11 @@ pub type Bucket<K: Key + Copy + Owned> {
   members: Keys<K>,
 }
 
-pub fn Bucket.keys(self) -> Keys<K> { @members }
+pub fn Bucket.keys(self) -> Keys<K> {
+  claim identical(result, @members)
+
+  @members
+}
 
 // An iterator over a tally's buckets, in count order. It borrows the tally.
 pub type Buckets<K: Key + Copy + Owned> {
@@ -201,12 +259,34 @@ pub type Buckets<K: Key + Copy + Owned> {
   is_ascending: Bool,
   latest: BucketId = ground,
 }
+  claim @tally.counts.ladder.is_open(@latest)
 
 pub Buckets<K> is Iterator {
   fn next(edit self) -> Bucket<K>? {
+    claim identical(@tally, old @tally) and @is_ascending == old @is_ascending
+    claim if result is some(bucket) {
+      bucket.count == @latest_count()
+        and @tally.is_in_use(bucket.count)
+        and (old self).has_left(bucket.count)
+        and bucket.size == @tally.number_at(bucket.count)
+        and bucket.members.lists(@tally, bucket.count)
+    } else {
+      @latest == old @latest
+    }
+
+    // No count that's in use is passed over.
+    claim every key: K {
+      count = @tally.count(key)
+      if (old self).has_left(count) {
+        result is some(bucket) and (bucket.count == count or @has_left(count))
+      }
+    }
+
     Counts { ladder, queues } = @tally.counts
     bucket = if @is_ascending { ladder.higher(@latest) } else { ladder.lower(@latest) }
     if bucket == ground { return none }
+    proof count_is_in_use(@tally, bucket)
+    proof size_is_true(@tally, bucket)
     @latest = bucket
     Bucket {
       count: ladder.count(bucket),
@@ -248,4 +328,53 @@ pub spec fn Tally.is_last_of_its_ties(self, key: K) -> Bool {
 
 pub spec fn Tally.is_in_use(self, count: Int) -> Bool {
   any slot in 0..@keys.size { @count(@keys.key_at(slot)) == count }
+}
+
+pub spec fn Tally.number_at(self, count: Int) -> Int {
+  @keys.entry_list().count(entry => @count(entry.key) == count)
+}
+
+// The iterator has yet to yield this key.
+pub spec fn Keys.has_left(self, key: K) -> Bool {
+  Counts { queues, .. } = @tally.counts
+  slot = @tally.keys.position(key) else return false
+  queues.home(slot) == queues.home(@slot) and queues.arrival(slot) >= queues.arrival(@slot)
+}
+
+// The iterator has yet to yield all of a tally's keys at this count, and no others.
+pub spec fn Keys.lists(self, tally: Tally<K>, count: Int) -> Bool {
+  identical(@tally, tally)
+    and every key: K { @has_left(key) == (count > 0 and tally.count(key) == count) }
+}
+
+// The count that the iterator yielded last, or zero if it hasn't begun.
+pub spec fn Buckets.latest_count(self) -> Int { @tally.counts.ladder.count_of(@latest) }
+
+// The iterator has yet to come to this count.
+pub spec fn Buckets.has_left(self, count: Int) -> Bool {
+  if @is_ascending or @latest == ground {
+    count > @latest_count()
+  } else {
+    0 < count < @latest_count()
+  }
+}
+
+proof fn count_is_in_use<K: Key + Copy + Owned>(tally: Tally<K>, bucket: BucketId) {
+  require tally.counts.ladder.is_open(bucket)
+  claim bucket == ground or tally.is_in_use(tally.counts.ladder.count_of(bucket))
+
+  first = tally.counts.queues.first(bucket)
+  prove bucket == ground
+    or (first < tally.keys.size
+      and tally.count(tally.keys.key_at(first)) == tally.counts.ladder.count_of(bucket))
+}
+
+proof fn size_is_true<K: Key + Copy + Owned>(tally: Tally<K>, bucket: BucketId) {
+  require tally.counts.ladder.is_open(bucket)
+  claim tally.counts.queues.size(bucket) == tally.number_at(tally.counts.ladder.count_of(bucket))
+
+  prove every slot, entry in tally.keys.entry_list() {
+    (tally.counts.queues.home(slot) == bucket)
+      == (tally.count(entry.key) == tally.counts.ladder.count_of(bucket))
+  }
 }
