@@ -164,14 +164,14 @@ pub fn Tally.size_at(self, count: Int) -> Size {
 
 // Returns a bucket for each count in use, from the lowest up.
 pub fn Tally.ascending(self) -> Buckets<K> {
-  claim identical(result.tally, self) and result.is_ascending and result.latest == ground
+  claim result.walks(self, true) and result.latest_count() == 0
 
   Buckets { tally: self, is_ascending: true }
 }
 
 // Returns a bucket for each count in use, from the highest down.
 pub fn Tally.descending(self) -> Buckets<K> {
-  claim identical(result.tally, self) and not result.is_ascending and result.latest == ground
+  claim result.walks(self, false) and result.latest_count() == 0
 
   Buckets { tally: self, is_ascending: false }
 }
@@ -345,6 +345,10 @@ pub spec fn Keys.has_left(self, key: K) -> Bool {
 pub spec fn Keys.lists(self, tally: Tally<K>, count: Int) -> Bool {
   identical(@tally, tally)
     and every key: K { @has_left(key) == (count > 0 and tally.count(key) == count) }
+}
+
+pub spec fn Buckets.walks(self, tally: Tally<K>, is_ascending: Bool) -> Bool {
+  identical(@tally, tally) and @is_ascending == is_ascending
 }
 
 // The count that the iterator yielded last, or zero if it hasn't begun.

@@ -1,0 +1,96 @@
+// Laws about several calls, each written as a function that makes them. This file is only here for
+// its proofs, and the package's users can't import it.
+
+import ./tally { Amount, Tally }
+
+// Going through the buckets meets each count in use once, from the lowest up, and no other count.
+pub fn counts_upward(tally: Tally<Text>) -> List<Int> {
+  claim every j in 0..result.size {
+    every i in 0..j { result[i] < result[j] }
+  }
+
+  claim every count in result { count > 0 and tally.is_in_use(count) }
+  claim every key: Text { tally.count(key) == 0 or result.has(tally.count(key)) }
+
+  var buckets = tally.ascending(), counts = List<Int>()
+  while buckets.next() is some(bucket) {
+    invariant buckets.walks(tally, true)
+    invariant every count in counts {
+      count > 0 and tally.is_in_use(count) and not buckets.has_left(count)
+    }
+
+    invariant every j in 0..counts.size {
+      every i in 0..j { counts[i] < counts[j] }
+    }
+
+    invariant every key: Text {
+      tally.count(key) == 0 or counts.has(tally.count(key)) or buckets.has_left(tally.count(key))
+    }
+
+    counts.push(bucket.count)
+  }
+
+  counts
+}
+
+// The same holds from the highest down.
+pub fn counts_downward(tally: Tally<Text>) -> List<Int> {
+  claim every j in 0..result.size {
+    every i in 0..j { result[i] > result[j] }
+  }
+
+  claim every count in result { count > 0 and tally.is_in_use(count) }
+  claim every key: Text { tally.count(key) == 0 or result.has(tally.count(key)) }
+
+  var buckets = tally.descending(), counts = List<Int>()
+  while buckets.next() is some(bucket) {
+    invariant buckets.walks(tally, false)
+    invariant every count in counts {
+      count > 0 and tally.is_in_use(count) and not buckets.has_left(count)
+    }
+
+    invariant every j in 0..counts.size {
+      every i in 0..j { counts[i] > counts[j] }
+    }
+
+    invariant every key: Text {
+      tally.count(key) == 0 or counts.has(tally.count(key)) or buckets.has_left(tally.count(key))
+    }
+
+    counts.push(bucket.count)
+  }
+
+  counts
+}
+
+// Nobody jumps the queue: of two keys that step up to the same count, the first is listed first.
+pub fn step_up_in_turn(edit tally: Tally<Text>, first: Text, second: Text) -> List<Text> {
+  require first != second, tally.count(first) == tally.count(second)
+  claim result.has(first) and result.has(second)
+  claim every j in 0..result.size {
+    every i in 0..j { not (result[i] == second and result[j] == first) }
+  }
+
+  tally.increment(first)
+  count = tally.increment(second)
+  tally.keys_at(count).list()
+}
+
+// A connection that opens and closes leaves no trace in anyone's count.
+pub fn step_up_and_down(edit tally: Tally<Text>, key: Text) {
+  claim every other: Text { tally.count(other) == (old tally).count(other) }
+
+  tally.increment(key)
+  tally.decrement(key)
+}
+
+// Lowering never drops a key silently, and never reports one that's still counted.
+pub fn lower(edit tally: Tally<Text>, amount: Amount) -> List<Text> {
+  claim every key: Text {
+    ((old tally).count(key) > 0) == (tally.count(key) > 0 or result.has(key))
+  }
+
+  claim every key in result { tally.count(key) == 0 and result.count_of(key) == 1 }
+
+  tally.lower_all(amount)
+}
