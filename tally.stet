@@ -4,6 +4,8 @@
 
 pub module
 
+must only panic explicitly
+
 import ./src/counts { Counts }
 import ./src/ladder { BucketId, ground }
 import ./src/queues { Slot, no_slot }
@@ -132,15 +134,22 @@ pub fn Tally.lowest(self) -> Int? {
 
 // Returns the keys with the highest count.
 pub fn Tally.leaders(self) -> Keys<K> {
-  claim result.lists(self, @highest() else 0)
+  claim identical(result.tally, self) and every key: K {
+    result.has_left(key) == (@count(key) > 0 and every other: K { @count(other) <= @count(key) })
+  }
 
+  proof count_is_in_use(self, @counts.ladder.lower(ground))
   @keys_in(@counts.ladder.lower(ground))
 }
 
 // Returns the keys with the lowest count above zero.
 pub fn Tally.laggards(self) -> Keys<K> {
-  claim result.lists(self, @lowest() else 0)
+  claim identical(result.tally, self) and every key: K {
+    result.has_left(key)
+      == (@count(key) > 0 and every other: K { not 0 < @count(other) < @count(key) })
+  }
 
+  proof count_is_in_use(self, @counts.ladder.higher(ground))
   @keys_in(@counts.ladder.higher(ground))
 }
 

@@ -1,8 +1,8 @@
 // A count for each slot. Each bucket on the ladder has the queue of the same number, which holds
 // the slots with that count. A slot whose count reaches zero is removed.
 
-import ./ladder { BucketId, Ladder, ground }
-import ./queues { Queues, Slot, no_slot }
+import ./ladder { BucketId, Ladder, ground, too_many_steps }
+import ./queues { Queues, Slot, is_alone_or_not, no_slot, size_is_zero_if_empty }
 
 pub type Counts { pub readonly ladder: Ladder, pub readonly queues: Queues }
 
@@ -14,7 +14,11 @@ pub fn Counts.new() -> Counts {
   Counts { ladder: Ladder.new(), queues }
 }
 
-pub fn Counts.count(self, slot: Slot) -> Int { @ladder.count(@queues.queue_of(slot)) }
+pub fn Counts.count(self, slot: Slot) -> Int {
+  proved require @is_valid() and slot < @size()
+
+  @ladder.count(@queues.queue_of(slot))
+}
 
 // Adds a slot with the next number, and a count of one.
 pub fn Counts.push(edit self) {
@@ -36,7 +40,7 @@ pub fn Counts.step_up(edit self, slot: Slot) -> Int {
   claim every other in 0..@size() { other == slot or @keeps(other, old self, other) }
 
   bucket = @queues.queue_of(slot)
-  count = @ladder.count(bucket) + 1
+  count = @ladder.count(bucket).checked_add(1) else too_many_steps()
   @slide(slot, count, @ladder.higher(bucket), bucket)
   count
 }
@@ -67,6 +71,7 @@ pub fn Counts.swap_remove(edit self, slot: Slot) {
 
   bucket = @queues.queue_of(slot)
   @queues.swap_remove(slot)
+  proof size_is_zero_if_empty(@queues, bucket)
   if @queues.size(bucket) == 0 { @ladder.close(bucket) }
 }
 
@@ -112,6 +117,7 @@ inline fn Counts.slide(edit self, slot: Slot, count: Int, neighbor: BucketId, be
 
   bucket = @queues.queue_of(slot)
   is_alone = @queues.size(bucket) == 1
+  proof is_alone_or_not(@queues, slot)
   if @ladder.count(neighbor) == count {
     @queues.move(slot, neighbor)
     if is_alone { @ladder.close(bucket) }

@@ -20,13 +20,26 @@ pub fn Ladder.new() -> Ladder {
   Ladder { rungs: [Rung { level: 0, lower: ground, higher: ground }], closed: [] }
 }
 
-pub fn Ladder.count(self, bucket: BucketId) -> Int { @rungs[bucket].level - @rungs[ground].level }
+pub fn Ladder.count(self, bucket: BucketId) -> Int {
+  proved require @is_valid() and @is_open(bucket)
+  claim result == @count_of(bucket)
+
+  @rungs[bucket].level - @rungs[ground].level
+}
 
 // Returns the next bucket up. After the highest comes the ground, and after that the lowest.
-pub fn Ladder.higher(self, bucket: BucketId) -> BucketId { @rungs[bucket].higher }
+pub fn Ladder.higher(self, bucket: BucketId) -> BucketId {
+  proved require bucket < @capacity()
+
+  @rungs[bucket].higher
+}
 
 // Returns the next bucket down. After the lowest comes the ground, and after that the highest.
-pub fn Ladder.lower(self, bucket: BucketId) -> BucketId { @rungs[bucket].lower }
+pub fn Ladder.lower(self, bucket: BucketId) -> BucketId {
+  proved require bucket < @capacity()
+
+  @rungs[bucket].lower
+}
 
 // Returns the bucket for a count, or the ground if there's none. It walks from the end whose count
 // is nearer.
@@ -71,8 +84,8 @@ pub fn Ladder.open_above(edit self, lower: BucketId, count: Int) -> BucketId {
   claim @capacity() == max(old @capacity(), result + 1) and result <= old @capacity()
 
   higher = @rungs[lower].higher
-  rung = Rung { level: @rungs[ground].level + count, lower, higher }
-  bucket = @closed.pop() else u32(@rungs.size)
+  rung = Rung { level: @level_for(count), lower, higher }
+  bucket = @closed.pop() else { BucketId.of(@rungs.size) else too_many_steps() }
   if bucket == @rungs.size { @rungs.push(rung) } else { @rungs[bucket] = rung }
   @rungs[lower].higher = bucket
   @rungs[higher].lower = bucket
@@ -97,7 +110,7 @@ pub fn Ladder.relabel(edit self, bucket: BucketId, count: Int) {
   claim @is_valid() and @is_open(bucket) and @count_of(bucket) == count
   claim @keeps_all_but(old self, bucket) and @capacity() == old @capacity()
 
-  @rungs[bucket].level = @rungs[ground].level + count
+  @rungs[bucket].level = @level_for(count)
 }
 
 // Lowers every count by an amount that's less than the lowest of them.
@@ -113,6 +126,16 @@ pub fn Ladder.lower_all(edit self, amount: Int) {
   // The ground only rises while there's a rung above it, so no amount can make a level overflow.
   if @higher(ground) != ground { @rungs[ground].level += amount }
 }
+
+fn Ladder.level_for(self, count: Int) -> Int {
+  proved require @is_valid()
+
+  @rungs[ground].level.checked_add(count) else too_many_steps()
+}
+
+// Only a step up raises the top level, and by one. So it takes about 2^63 of them for a level to
+// overflow, or for 2^32 different counts to be in use at once.
+pub fn too_many_steps() -> never { panic("a tally can't count 2^63 steps up") }
 
 // The claims are written in these terms.
 

@@ -27,15 +27,31 @@ pub fn Queues.slot_count(self) -> Size { @links.size }
 
 pub fn Queues.queue_count(self) -> Size { @queues.size }
 
-pub fn Queues.queue_of(self, slot: Slot) -> QueueId { @links[slot].queue }
+pub fn Queues.queue_of(self, slot: Slot) -> QueueId {
+  proved require slot < @slot_count()
 
-pub fn Queues.size(self, queue: QueueId) -> Size { @queues[queue].size }
+  @links[slot].queue
+}
+
+pub fn Queues.size(self, queue: QueueId) -> Size {
+  proved require queue < @queue_count()
+
+  @queues[queue].size
+}
 
 // Returns the slot that has been in a queue the longest, or no_slot if it's empty.
-pub fn Queues.first(self, queue: QueueId) -> Slot { @queues[queue].first }
+pub fn Queues.first(self, queue: QueueId) -> Slot {
+  proved require queue < @queue_count()
+
+  @queues[queue].first
+}
 
 // Returns the slot behind this one, or no_slot if it's the last.
-pub fn Queues.next(self, slot: Slot) -> Slot { @links[slot].next }
+pub fn Queues.next(self, slot: Slot) -> Slot {
+  proved require slot < @slot_count()
+
+  @links[slot].next
+}
 
 // Adds an empty queue, with the next number.
 pub fn Queues.add_queue(edit self) {
@@ -230,4 +246,20 @@ spec fn Queues.are_in_order(self, a: Int, b: Int) -> Bool {
   Link { next, .. } = @links.get(a) else return false
   if @arrival(a) == @arrival(b) { return a == b }
   @arrival(a) > @arrival(b) or (next != no_slot and @arrival(next) <= @arrival(b))
+}
+
+pub proof fn size_is_zero_if_empty(queues: Queues, queue: QueueId) {
+  require queues.is_valid(), queue < queues.queue_count()
+  claim (queues.size(queue) == 0) == queues.is_empty(queue)
+}
+
+pub proof fn is_alone_or_not(queues: Queues, slot: Slot) {
+  require queues.is_valid(), slot < queues.slot_count()
+
+  spec queue = queues.queue_of(slot)
+  claim if queues.size(queue) == 1 {
+    every other in 0..queues.slot_count() { other == slot or queues.home(other) != queue }
+  } else {
+    any other in 0..queues.slot_count() { other != slot and queues.home(other) == queue }
+  }
 }
