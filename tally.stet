@@ -6,6 +6,7 @@ pub module
 
 must only panic explicitly
 
+import cost
 import ./src/counts { Counts }
 import ./src/ladder { BucketId, ground }
 import ./src/queues { Slot, no_slot }
@@ -115,6 +116,7 @@ pub fn Tally.lower_all(edit self, amount: Amount = 1) -> List<K> {
 
 // Returns the highest count, or none if the tally is empty.
 pub fn Tally.highest(self) -> Int? {
+  claim cost.steps() <= 20
   claim every key: K { @count(key) <= (result else 0) }
   claim if result is some(count) { count > 0 and @is_in_use(count) }
 
@@ -123,6 +125,7 @@ pub fn Tally.highest(self) -> Int? {
 
 // Returns the lowest count above zero, or none if the tally is empty.
 pub fn Tally.lowest(self) -> Int? {
+  claim cost.steps() <= 20
   claim every key: K {
     @count(key) == 0 or (result is some(count) and count <= @count(key))
   }
@@ -134,6 +137,7 @@ pub fn Tally.lowest(self) -> Int? {
 
 // Returns the keys with the highest count.
 pub fn Tally.leaders(self) -> Keys<K> {
+  claim cost.steps() <= 20
   claim identical(result.tally, self) and every key: K {
     result.has_left(key) == (@count(key) > 0 and every other: K { @count(other) <= @count(key) })
   }
@@ -144,6 +148,7 @@ pub fn Tally.leaders(self) -> Keys<K> {
 
 // Returns the keys with the lowest count above zero.
 pub fn Tally.laggards(self) -> Keys<K> {
+  claim cost.steps() <= 20
   claim identical(result.tally, self) and every key: K {
     result.has_left(key)
       == (@count(key) > 0 and every other: K { not 0 < @count(other) < @count(key) })
