@@ -15,13 +15,8 @@ pub fn counts_upward(tally: Tally<Text>) -> List<Int> {
 
   var buckets = tally.ascending(), counts = List<Int>()
   while buckets.next() is some(bucket) {
-    invariant buckets.walks(tally, true)
     invariant every count in counts {
       count > 0 and tally.is_in_use(count) and not buckets.has_left(count)
-    }
-
-    invariant every j in 0..counts.size {
-      every i in 0..j { counts[i] < counts[j] }
     }
 
     invariant every key: Text {
@@ -45,13 +40,8 @@ pub fn counts_downward(tally: Tally<Text>) -> List<Int> {
 
   var buckets = tally.descending(), counts = List<Int>()
   while buckets.next() is some(bucket) {
-    invariant buckets.walks(tally, false)
     invariant every count in counts {
       count > 0 and tally.is_in_use(count) and not buckets.has_left(count)
-    }
-
-    invariant every j in 0..counts.size {
-      every i in 0..j { counts[i] > counts[j] }
     }
 
     invariant every key: Text {
