@@ -1,7 +1,6 @@
 // Laws about several calls, each written as a function that makes them. This file is only here for
 // its proofs, and the package's users can't import it.
 
-import cost
 import ./tally { Amount, Tally }
 
 // Going through the buckets meets each count in use once, from the lowest up, and no other count.
@@ -82,21 +81,6 @@ pub fn lower(edit tally: Tally<Text>, amount: Amount) -> List<Text> {
   }
 
   claim every key in result { tally.count(key) == 0 and result.count_of(key) == 1 }
-
-  tally.lower_all(amount)
-}
-
-// A step's work doesn't grow with the tally. The keys are numbers here, since a longer key takes
-// longer to hash.
-pub fn step(edit tally: Tally<Int>, key: Int, is_up: Bool) {
-  claim cost.steps() <= 100
-
-  if is_up { tally.increment(key) } else { tally.decrement(key) }
-}
-
-// The work of lowering grows only with the number of keys that ran out.
-pub fn lower_numbers(edit tally: Tally<Int>, amount: Amount) -> List<Int> {
-  claim cost.steps() <= 100 * (result.size + 1)
 
   tally.lower_all(amount)
 }

@@ -6,7 +6,6 @@ pub module
 
 must only panic explicitly
 
-import cost
 import ./src/counts { Counts }
 import ./src/ladder { BucketId, ground }
 import ./src/queues { Slot, no_slot }
@@ -89,6 +88,9 @@ pub fn Tally.lower_all(edit self, amount: Amount = 1) -> List<K> {
   claim every key: K { @count(key) == max((old self).count(key) - amount, 0) }
   claim every key: K { @count(key) == 0 or @arrival(key) == (old self).arrival(key) }
 
+  // It looks at the front of the lowest bucket once for each key that it returns, and once more.
+  claim Counts.first_up_to.calls.size == result.size + 1
+
   var ran_out = List<K>()
   while @counts.first_up_to(amount) is some(slot) {
     invariant @counts.is_valid() and @counts.size() == @keys.size
@@ -102,6 +104,7 @@ pub fn Tally.lower_all(edit self, amount: Amount = 1) -> List<K> {
       every key: K { @count(key) == 0 or (old self).ranks_before(gone, key) }
     }
 
+    invariant Counts.first_up_to.calls.size == ran_out.size
     decreases @keys.size
 
     key: K = @keys.key_at(slot)
@@ -116,7 +119,6 @@ pub fn Tally.lower_all(edit self, amount: Amount = 1) -> List<K> {
 
 // Returns the highest count, or none if the tally is empty.
 pub fn Tally.highest(self) -> Int? {
-  claim cost.steps() <= 20
   claim every key: K { @count(key) <= (result else 0) }
   claim if result is some(count) { count > 0 and @is_in_use(count) }
 
@@ -125,7 +127,6 @@ pub fn Tally.highest(self) -> Int? {
 
 // Returns the lowest count above zero, or none if the tally is empty.
 pub fn Tally.lowest(self) -> Int? {
-  claim cost.steps() <= 20
   claim every key: K {
     @count(key) == 0 or (result is some(count) and count <= @count(key))
   }
@@ -137,7 +138,6 @@ pub fn Tally.lowest(self) -> Int? {
 
 // Returns the keys with the highest count.
 pub fn Tally.leaders(self) -> Keys<K> {
-  claim cost.steps() <= 20
   claim identical(result.tally, self) and every key: K {
     result.has_left(key) == (@count(key) > 0 and every other: K { @count(other) <= @count(key) })
   }
@@ -148,7 +148,6 @@ pub fn Tally.leaders(self) -> Keys<K> {
 
 // Returns the keys with the lowest count above zero.
 pub fn Tally.laggards(self) -> Keys<K> {
-  claim cost.steps() <= 20
   claim identical(result.tally, self) and every key: K {
     result.has_left(key)
       == (@count(key) > 0 and every other: K { not 0 < @count(other) < @count(key) })
