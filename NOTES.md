@@ -16,3 +16,9 @@
 4. Among tied keys, the one that reached the count first comes first.
 5. Lowering all counts returns exactly the keys that ran out, without visiting the others.
 6. A step, and reading the highest or the lowest, take constant expected time.
+
+## Other rules
+- Lowering all counts isn't a step, so it doesn't change the order of tied keys. A key that steps
+  to their count afterward goes behind them.
+- A key that reaches zero is forgotten. If it comes back, it starts at one, at the end of the line.
+- Nobody is at a count of zero or below, so `keys_at` and `size_at` find no keys there.
