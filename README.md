@@ -50,7 +50,7 @@ tally holds only the keys whose count is above zero.
 - The times are expected and amortized, as a Map's are. A tally keeps its memory when keys leave.
 
 bench/main.stet times ten million random steps. A step and a read of both extremes took about 20 ns
-among a thousand keys, and 200 ns among ten million, or about twice a step in a plain Map of counts.
+among a thousand keys, and 200 to 300 ns among ten million. That's about twice a step in a plain Map.
 
 ## What's proved
 - A step changes its key's count by exactly one, but never below zero, and `remove` makes it zero.
@@ -63,12 +63,12 @@ among a thousand keys, and 200 ns among ten million, or about twice a step in a 
 - `lower_all` returns exactly the keys that ran out, once each and in order. It lowers the rest by
   the amount, and keeps their order. It looks at the lowest key once for each that it returns, and
   once more.
-- No index is out of range and no sum overflows unnoticed. The package's own code panics only after
-  about 2^63 steps up.
+- The code for the buckets and links never indexes out of range, and no count overflows unnoticed.
 
 The proofs are checked for Int or Text keys, and the buckets and links don't depend on the key's type.
 
 **Only tested:** the times above, `size` and `is_empty`. The tests also compare every call with a
 plain list, on all short runs and on long random ones.
 
-**Checked at run time:** a negative `amount` panics. A tally has room for 2^32 - 1 keys, as a Map does.
+**Checked at run time:** the positions that tie keys to their links. A negative `amount` panics, and
+so would about 2^63 steps up. A tally has room for 2^32 - 1 keys, as a Map does.

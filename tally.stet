@@ -4,7 +4,8 @@
 
 pub module
 
-must only panic explicitly
+// Unlike the modules in src/, this one doesn't say `must only panic explicitly`. Its guards rest on
+// claims about generic code, which an importer's release doesn't assume, so it would reject them.
 
 import ./src/counts { Counts }
 import ./src/ladder { BucketId, ground }

@@ -1,6 +1,8 @@
 // A count for each slot. Each bucket on the ladder has the queue of the same number, which holds
 // the slots with that count. A slot whose count reaches zero is removed.
 
+must only panic explicitly
+
 import ./ladder { BucketId, Ladder, ground, too_many_steps }
 import ./queues { Queues, Slot, is_alone_or_not, no_slot, size_is_zero_if_empty }
 

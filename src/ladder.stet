@@ -3,6 +3,8 @@
 // Each count has a bucket number, which stays the same until the bucket is closed. The ladder
 // doesn't know what's in the buckets.
 
+must only panic explicitly
+
 pub type BucketId = u32
 
 // The bucket that stands for a count of zero. It's always open and joins the two ends of the ring,

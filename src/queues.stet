@@ -3,6 +3,8 @@
 // The slots are numbered from 0 with no gaps, and are added and removed as a Map's positions are.
 // So a key's position in a Map can serve as its slot, and the key is stored only once.
 
+must only panic explicitly
+
 pub type Slot = u32
 pub type QueueId = u32
 
