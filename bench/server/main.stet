@@ -4,7 +4,8 @@
 import random { Rng }
 import tally { Tally }
 
-data Server { clients: Int, open_at_once: Int, connections: Int = 20_000_000 }
+// `skew` is the share of connections that favor the busy clients. The rest come from anyone.
+data Server { clients: Int, open_at_once: Int, skew: F64 = 0.2, connections: Int = 20_000_000 }
 
 const busy = Server { clients: 1_000_000, open_at_once: 2_000_000 }
 const small = Server { clients: 1_000, open_at_once: 5_000 }
@@ -19,8 +20,10 @@ data Step { client: u32, opens: Bool }
 // `open` has the client of each open connection.
 type Traffic { server: Server, rng: Rng = random.new(1), open: List<u32> = [], opened: Int = 0 }
 
-// The nth busiest client connects about 1/n as often as the busiest.
 fn Traffic.pick_client(edit self) -> u32 {
+  if not @rng.chance(@server.skew) { return u32(@rng.below(@server.clients)) }
+
+  // The nth busiest client is picked about 1/n as often as the busiest.
   rank = F64(@server.clients + 1).pow(@rng.float()).to_int_clamped(1, @server.clients)
   u32(rank - 1)
 }
@@ -125,4 +128,9 @@ fn main() {
   measure<Int>("busy-int", busy)
   measure<Text>("small-text", small)
   measure<Int>("small-int", small)
+
+  // These have fewer keys at a time, and far more of their steps open or close a bucket.
+  measure<Text>("busy-skewed-text", Server { ..busy, skew: 1.0 })
+  measure<Int>("busy-skewed-int", Server { ..busy, skew: 1.0 })
+  measure<Int>("small-skewed-int", Server { ..small, skew: 1.0 })
 }
