@@ -1,4 +1,4 @@
-// Tests on large tallies. The first two make so many calls that they would run out of time if a
+// Tests on large tallies. The first three make so many calls that they would run out of time if a
 // call visited every key.
 
 import tally { Tally }
@@ -31,6 +31,18 @@ test "lowering doesn't visit the keys that stay" {
   for _ in 0..many { expect tally.lower_all(0).is_empty() }
   tally.increment(-1)
   expect tally.lower_all() == [-1] and tally.size_at(1) == many
+}
+
+test "new keys come and go quickly, beside a crowd and after it has left" {
+  var tally = Tally<Int>.new()
+  for key in 0..many { tally.increment(key) }
+  for round in 1..=2 {
+    for key in round * many..(round + 1) * many {
+      expect tally.increment(key) == 1 and tally.decrement(key) == 0
+    }
+
+    expect tally.lower_all() == List.filled_by(if round == 1 { many } else { 0 }, key => key)
+  }
 }
 
 test "a thousand different counts run out one at a time" {
