@@ -14,28 +14,29 @@ import ./src/queues { Slot, no_slot }
 // How far to lower every count.
 pub type Amount = Int where it >= 0
 
-// Counts keys. It holds only those whose count is above zero.
+// Counts keys. Its calls only ever show those whose count is above zero.
 pub type Tally<K: Key + Copy + Owned> {
-  // A key's position here is its slot in `counts`, since both fill a gap with their last item.
+  // A key's position here is its slot in `counts`, and a key that reaches zero stays in both
+  // until the next sweep. That's much faster than removing keys one by one, and many come back.
   keys: Map<K, ()>,
   counts: Counts,
 }
   claim @counts.is_valid() and @counts.size() == @keys.size
 
 pub fn Tally.new() -> Tally<K> {
-  claim every key: K { result.count(key) == 0 }
+  tested claim every key: K { result.count(key) == 0 }
 
   Tally { keys: Map(), counts: Counts.new() }
 }
 
 // Returns the number of keys whose count is above zero.
-pub fn Tally.size(self) -> Size { @keys.size }
+pub fn Tally.size(self) -> Size { @counts.active_size() }
 
-pub fn Tally.is_empty(self) -> Bool { @keys.is_empty() }
+pub fn Tally.is_empty(self) -> Bool { @size() == 0 }
 
 // Returns a key's count, which is zero if it isn't in the tally.
 pub fn Tally.count(self, key: K) -> Int {
-  claim result >= 0 and (result > 0) == @keys.has(key)
+  tested claim result >= 0 and (result == 0 or @keys.has(key))
 
   position = @keys.position(key) else return 0
   @counts.count(Slot(position))
@@ -43,10 +44,11 @@ pub fn Tally.count(self, key: K) -> Int {
 
 // Adds one to a key's count, and returns the new count.
 pub fn Tally.increment(edit self, key: K) -> ignorable Int {
-  claim result == (old self).count(key) + 1 and @count(key) == result
-  claim every other: K { other == key or @keeps(other, old self) }
-  claim @is_last_of_its_ties(key)
+  tested claim result == (old self).count(key) + 1 and @count(key) == result
+  tested claim every other: K { other == key or @keeps(other, old self) }
+  tested claim @is_last_of_its_ties(key)
 
+  if @counts.needs_sweep() { @sweep() }
   known = @keys.size
   position = @keys.position_or_insert(key, ())
   if position < known { return @counts.step_up(Slot(position)) }
@@ -57,40 +59,41 @@ pub fn Tally.increment(edit self, key: K) -> ignorable Int {
 // Takes one from a key's count, and returns the new count. At zero, the key leaves the tally. If it
 // wasn't there, this changes nothing and returns none.
 pub fn Tally.decrement(edit self, key: K) -> ignorable Int? {
-  claim @count(key) == max((old self).count(key) - 1, 0)
-  claim if (old self).count(key) > 0 { result == @count(key) } else { result is none }
-  claim every other: K { other == key or @keeps(other, old self) }
-  claim @count(key) == 0 or @is_last_of_its_ties(key)
+  tested claim @count(key) == max((old self).count(key) - 1, 0)
+  tested claim if (old self).count(key) > 0 { result == @count(key) } else { result is none }
+  tested claim every other: K { other == key or @keeps(other, old self) }
+  tested claim @count(key) == 0 or @is_last_of_its_ties(key)
 
-  position = try @keys.position(key)
-  count = @counts.step_down(Slot(position))
-  if count == 0 { @keys.swap_remove(key) }
-  count
+  @counts.step_down(try @active_slot(key))
 }
 
 // Drops a key and returns the count that it had, or none if it wasn't there.
 pub fn Tally.remove(edit self, key: K) -> ignorable Int? {
-  claim @count(key) == 0
-  claim if (old self).count(key) > 0 { result == (old self).count(key) } else { result is none }
-  claim every other: K { other == key or @keeps(other, old self) }
+  tested claim @count(key) == 0
+  tested claim if (old self).count(key) > 0 {
+    result == (old self).count(key)
+  } else {
+    result is none
+  }
 
-  slot = Slot(try @keys.position(key))
+  tested claim every other: K { other == key or @keeps(other, old self) }
+
+  slot = try @active_slot(key)
   count = @counts.count(slot)
-  @counts.swap_remove(slot)
-  @keys.swap_remove(key)
+  @counts.reset(slot)
   count
 }
 
 // Lowers every count, and removes and returns the keys that ran out. Those with lower counts come
 // first, and tied keys stay in order. Its time depends only on how many keys it returns.
 pub fn Tally.lower_all(edit self, amount: Amount = 1) -> List<K> {
-  claim every key: K { result.has(key) == (0 < (old self).count(key) <= amount) }
-  claim (old self).is_ranked(result)
-  claim every key: K { @count(key) == max((old self).count(key) - amount, 0) }
-  claim every key: K { @count(key) == 0 or @arrival(key) == (old self).arrival(key) }
+  tested claim every key: K { result.has(key) == (0 < (old self).count(key) <= amount) }
+  tested claim (old self).is_ranked(result)
+  tested claim every key: K { @count(key) == max((old self).count(key) - amount, 0) }
+  tested claim every key: K { @count(key) == 0 or @arrival(key) == (old self).arrival(key) }
 
   // It looks at the front of the lowest bucket once for each key that it returns, and once more.
-  claim Counts.first_up_to.calls.size == result.size + 1
+  tested claim Counts.first_up_to.calls.size == result.size + 1
 
   var ran_out = List<K>()
   while @counts.first_up_to(amount) is some(slot) {
@@ -106,12 +109,10 @@ pub fn Tally.lower_all(edit self, amount: Amount = 1) -> List<K> {
     }
 
     invariant Counts.first_up_to.calls.size == ran_out.size
-    decreases @keys.size
+    decreases @counts.active_size()
 
-    key: K = @keys.key_at(slot)
-    @counts.swap_remove(slot)
-    @keys.swap_remove(key)
-    ran_out.push(key)
+    ran_out.push(@keys.key_at(slot))
+    @counts.reset(slot)
   }
 
   @counts.lower_all(amount)
@@ -120,26 +121,26 @@ pub fn Tally.lower_all(edit self, amount: Amount = 1) -> List<K> {
 
 // Returns the highest count, or none if the tally is empty.
 pub fn Tally.highest(self) -> Int? {
-  claim every key: K { @count(key) <= (result else 0) }
-  claim if result is some(count) { count > 0 and @is_in_use(count) }
+  tested claim every key: K { @count(key) <= (result else 0) }
+  tested claim if result is some(count) { count > 0 and @is_in_use(count) }
 
   @count_in(@counts.ladder.lower(ground))
 }
 
 // Returns the lowest count above zero, or none if the tally is empty.
 pub fn Tally.lowest(self) -> Int? {
-  claim every key: K {
+  tested claim every key: K {
     @count(key) == 0 or (result is some(count) and count <= @count(key))
   }
 
-  claim if result is some(count) { count > 0 and @is_in_use(count) }
+  tested claim if result is some(count) { count > 0 and @is_in_use(count) }
 
   @count_in(@counts.ladder.higher(ground))
 }
 
 // Returns the keys with the highest count.
 pub fn Tally.leaders(self) -> Keys<K> {
-  claim identical(result.tally, self) and every key: K {
+  tested claim identical(result.tally, self) and every key: K {
     result.has_left(key) == (@count(key) > 0 and every other: K { @count(other) <= @count(key) })
   }
 
@@ -149,7 +150,7 @@ pub fn Tally.leaders(self) -> Keys<K> {
 
 // Returns the keys with the lowest count above zero.
 pub fn Tally.laggards(self) -> Keys<K> {
-  claim identical(result.tally, self) and every key: K {
+  tested claim identical(result.tally, self) and every key: K {
     result.has_left(key)
       == (@count(key) > 0 and every other: K { not 0 < @count(other) < @count(key) })
   }
@@ -161,7 +162,7 @@ pub fn Tally.laggards(self) -> Keys<K> {
 // Returns the keys with a given count. There are none at zero or below. To find them, it walks the
 // buckets from the nearer extreme.
 pub fn Tally.keys_at(self, count: Int) -> Keys<K> {
-  claim result.lists(self, count)
+  tested claim result.lists(self, count)
 
   @keys_in(@counts.ladder.find(count))
 }
@@ -169,38 +170,62 @@ pub fn Tally.keys_at(self, count: Int) -> Keys<K> {
 // Returns the number of keys with a given count. It finds their bucket as `keys_at` does, but
 // doesn't visit them.
 pub fn Tally.size_at(self, count: Int) -> Size {
-  claim result == @number_at(count)
+  tested claim result == @number_at(count)
 
   bucket = @counts.ladder.find(count)
+  if bucket == ground { return 0 }
   proof size_is_true(self, bucket)
   @counts.queues.size(bucket)
 }
 
 // Returns a bucket for each count in use, from the lowest up.
 pub fn Tally.ascending(self) -> Buckets<K> {
-  claim result.walks(self, true) and result.latest_count() == 0
+  tested claim result.walks(self, true) and result.latest_count() == 0
 
   Buckets { tally: self, is_ascending: true }
 }
 
 // Returns a bucket for each count in use, from the highest down.
 pub fn Tally.descending(self) -> Buckets<K> {
-  claim result.walks(self, false) and result.latest_count() == 0
+  tested claim result.walks(self, false) and result.latest_count() == 0
 
   Buckets { tally: self, is_ascending: false }
 }
 
+// Returns a key's slot, if its count is above zero.
+fn Tally.active_slot(self, key: K) -> Slot? {
+  slot = Slot(try @keys.position(key))
+  if @counts.is_idle(slot) { none } else { slot }
+}
+
+// Forgets the keys whose count is zero.
+fn Tally.sweep(edit self) {
+  tested claim every key: K { @keeps(key, old self) }
+
+  var slot = -1
+  @keys.retain((_, _) => {
+    slot += 1
+    not @counts.is_idle(Slot(slot))
+  })
+
+  @counts.sweep()
+}
+
 fn Tally.keys_in(self, bucket: BucketId) -> Keys<K> {
   proved require @counts.ladder.is_open(bucket)
-  claim result.lists(self, @counts.ladder.count_of(bucket))
+  tested claim result.lists(self, @counts.ladder.count_of(bucket))
 
-  Keys { tally: self, slot: @counts.queues.first(bucket) }
+  Keys { tally: self, slot: if bucket == ground { no_slot } else { @counts.queues.first(bucket) } }
 }
 
 fn Tally.count_in(self, bucket: BucketId) -> Int? {
   proved require @counts.ladder.is_open(bucket)
-  claim if result is some(count) { count > 0 and @is_in_use(count) }
-  claim if bucket == ground { result is none } else { result == @counts.ladder.count_of(bucket) }
+  tested claim if result is some(count) { count > 0 and @is_in_use(count) }
+  tested claim if bucket == ground {
+    result is none
+  } else {
+    result == @counts.ladder.count_of(bucket)
+  }
 
   proof count_is_in_use(self, bucket)
   if bucket == ground { none } else { @counts.ladder.count(bucket) }
@@ -209,12 +234,12 @@ fn Tally.count_in(self, bucket: BucketId) -> Int? {
 // An iterator over the keys at one count, in the order that they reached it. It borrows the tally,
 // so to change the tally in a loop, go through its `list()`.
 pub type Keys<K: Key + Copy + Owned> { tally: read Tally<K>, slot: Slot }
-  claim @slot == no_slot or @slot < @tally.keys.size
+  claim @slot == no_slot or (@slot < @tally.keys.size and @tally.counts.count_of(@slot) > 0)
 
 pub Keys<K> is Iterator {
   fn next(edit self) -> read K? {
-    claim identical(@tally, old @tally)
-    claim if result is some(first) {
+    tested claim identical(@tally, old @tally)
+    tested claim if result is some(first) {
       (old self).has_left(first) and every key: K {
         @has_left(key) == ((old self).has_left(key) and key != first)
           and if @has_left(key) { @tally.ranks_before(first, key) }
@@ -232,8 +257,8 @@ pub Keys<K> is Iterator {
 
 // Copies the remaining keys into a list, which no longer borrows the tally.
 pub fn Keys.list(take self) -> List<K> {
-  claim every key: K { result.has(key) == (old self).has_left(key) }
-  claim (old @tally).is_ranked(result)
+  tested claim every key: K { result.has(key) == (old self).has_left(key) }
+  tested claim (old @tally).is_ranked(result)
 
   var keys = List<K>()
   while @next() is some(key) {
@@ -262,7 +287,7 @@ pub type Bucket<K: Key + Copy + Owned> {
 }
 
 pub fn Bucket.keys(self) -> Keys<K> {
-  claim identical(result, @members)
+  tested claim identical(result, @members)
 
   @members
 }
@@ -277,8 +302,8 @@ pub type Buckets<K: Key + Copy + Owned> {
 
 pub Buckets<K> is Iterator {
   fn next(edit self) -> Bucket<K>? {
-    claim identical(@tally, old @tally) and @is_ascending == old @is_ascending
-    claim if result is some(bucket) {
+    tested claim identical(@tally, old @tally) and @is_ascending == old @is_ascending
+    tested claim if result is some(bucket) {
       bucket.count == @latest_count()
         and @tally.is_in_use(bucket.count)
         and (old self).has_left(bucket.count)
@@ -289,7 +314,7 @@ pub Buckets<K> is Iterator {
     }
 
     // No count that's in use is passed over.
-    claim every key: K {
+    tested claim every key: K {
       count = @tally.count(key)
       if (old self).has_left(count) {
         result is some(bucket) and (bucket.count == count or @has_left(count))
@@ -314,7 +339,11 @@ pub Buckets<K> is Iterator {
 
 // When a key reached its count. It only means something beside the arrival of a tied key.
 pub spec fn Tally.arrival(self, key: K) -> Int {
-  if @keys.position(key) is some(slot) { @counts.queues.arrival(slot) } else { -1 }
+  if @keys.position(key) is some(slot) and @count(key) > 0 {
+    @counts.queues.arrival(slot)
+  } else {
+    -1
+  }
 }
 
 // The key has the count and the place in line that it had before.
@@ -345,7 +374,7 @@ pub spec fn Tally.is_in_use(self, count: Int) -> Bool {
 }
 
 pub spec fn Tally.number_at(self, count: Int) -> Int {
-  @keys.entry_list().count(entry => @count(entry.key) == count)
+  @keys.entry_list().count(entry => count > 0 and @count(entry.key) == count)
 }
 
 // The iterator has yet to yield this key.
@@ -388,7 +417,7 @@ proof fn count_is_in_use<K: Key + Copy + Owned>(tally: Tally<K>, bucket: BucketI
 }
 
 proof fn size_is_true<K: Key + Copy + Owned>(tally: Tally<K>, bucket: BucketId) {
-  require tally.counts.ladder.is_open(bucket)
+  require tally.counts.ladder.is_open(bucket) and bucket != ground
   claim tally.counts.queues.size(bucket) == tally.number_at(tally.counts.ladder.count_of(bucket))
 
   prove every slot, entry in tally.keys.entry_list() {

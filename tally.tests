@@ -101,3 +101,34 @@ test "a steady turnover of keys needs no more buckets" {
   // Three counts are in use at once, and the ground has a queue too.
   expect tally.size() == 2 and tally.counts.queues.queue_count() == 4
 }
+
+test "keys that have left don't pile up, however they left" {
+  var tally = Tally<Int>.new()
+  for key in -100..0 {
+    for _ in 0..2000 { tally.increment(key) }
+  }
+
+  way = each(0..3)
+  for key in 0..1000 {
+    tally.increment(key)
+    match way {
+      0 => expect tally.decrement(key) == 0
+      1 => expect tally.remove(key) == 1
+      else => expect tally.lower_all() == [key]
+    }
+
+    expect tally.size() == 100 and tally.keys.size <= 220
+  }
+}
+
+test "a key at zero is in no answer, before a sweep or after it" {
+  var tally = tally_of("ann bo cy di bo")
+  tally.decrement("ann")
+  tally.decrement("bo")
+  if each(false, true) { tally.sweep() }
+  expect tally.size() == 3 and tally.laggards().list() == ["cy", "di", "bo"]
+  expect tally.keys_at(0).first() is none and tally.size_at(0) == 0
+  expect tally.decrement("ann") is none and tally.remove("ann") is none
+  expect tally.lower_all() == ["cy", "di", "bo"]
+  expect tally.is_empty() and tally.leaders().first() is none and tally.size_at(0) == 0
+}

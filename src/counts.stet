@@ -1,18 +1,22 @@
 // A count for each slot. Each bucket on the ladder has the queue of the same number, which holds
-// the slots with that count. A slot whose count reaches zero is removed.
+// the slots with that count. A slot whose count is zero is idle. It waits in the ground's queue
+// until it steps up again, or a sweep removes it.
 
 must only panic explicitly
 
 import ./ladder { BucketId, Ladder, ground, too_many_steps }
 import ./queues { Queues, Slot, is_alone_or_not, no_slot, size_is_zero_if_empty }
 
+// This many idle slots never call for a sweep, so that a tiny tally isn't swept all the time.
+const spare_slots = 16
+
 pub type Counts { pub readonly ladder: Ladder, pub readonly queues: Queues }
 
 pub fn Counts.new() -> Counts {
-  claim result.is_valid() and result.size() == 0
+  tested claim result.is_valid() and result.size() == 0
 
   var queues = Queues.new()
-  queues.add_queue()  // This is the ground's, which stays empty.
+  queues.add_queue()  // This is the ground's.
   Counts { ladder: Ladder.new(), queues }
 }
 
@@ -22,12 +26,25 @@ pub fn Counts.count(self, slot: Slot) -> Int {
   @ladder.count(@queues.queue_of(slot))
 }
 
+pub fn Counts.is_idle(self, slot: Slot) -> Bool {
+  proved require slot < @size()
+
+  @queues.queue_of(slot) == ground
+}
+
+// Returns the number of slots whose count is above zero.
+pub fn Counts.active_size(self) -> Size {
+  proved require @is_valid()
+
+  @queues.slot_count() - @queues.size(ground)
+}
+
 // Adds a slot with the next number, and a count of one.
 pub fn Counts.push(edit self) {
   proved require @is_valid() and @size() < no_slot
-  claim @is_valid() and @size() == old @size() + 1
-  claim @is_last_at(old @size(), 1)
-  claim every slot in 0..old @size() { @keeps(slot, old self, slot) }
+  tested claim @is_valid() and @size() == old @size() + 1
+  tested claim @is_last_at(old @size(), 1)
+  tested claim every slot in 0..old @size() { @keeps(slot, old self) }
 
   lowest = @ladder.higher(ground)
   bucket = if @ladder.count(lowest) == 1 { lowest } else { @open_above(ground, 1) }
@@ -37,9 +54,9 @@ pub fn Counts.push(edit self) {
 // Adds one to a slot's count, and returns the new count.
 pub fn Counts.step_up(edit self, slot: Slot) -> Int {
   proved require @is_valid() and slot < @size()
-  claim @is_valid() and @size() == old @size()
-  claim result == (old self).count_of(slot) + 1 and @is_last_at(slot, result)
-  claim every other in 0..@size() { other == slot or @keeps(other, old self, other) }
+  tested claim @is_valid() and @size() == old @size()
+  tested claim result == (old self).count_of(slot) + 1 and @is_last_at(slot, result)
+  tested claim every other in 0..@size() { other == slot or @keeps(other, old self) }
 
   bucket = @queues.queue_of(slot)
   count = @ladder.count(bucket).checked_add(1) else too_many_steps()
@@ -47,57 +64,73 @@ pub fn Counts.step_up(edit self, slot: Slot) -> Int {
   count
 }
 
-// Takes one from a slot's count, and returns the new count. If that's zero, it removes the slot.
+// Takes one from the count of a slot that isn't idle, and returns the new count.
 pub fn Counts.step_down(edit self, slot: Slot) -> Int {
-  proved require @is_valid() and slot < @size()
-  claim @is_valid() and result == (old self).count_of(slot) - 1
-  claim if result == 0 {
-    @has_removed(slot, old self)
-  } else {
-    @size() == old @size()
-      and @is_last_at(slot, result)
-      and every other in 0..@size() { other == slot or @keeps(other, old self, other) }
-  }
+  proved require @is_valid() and slot < @size() and @count_of(slot) > 0
+  tested claim @is_valid() and @size() == old @size()
+  tested claim result == (old self).count_of(slot) - 1 and @is_last_at(slot, result)
+  tested claim every other in 0..@size() { other == slot or @keeps(other, old self) }
 
   bucket = @queues.queue_of(slot)
   count = @ladder.count(bucket) - 1
   lower = @ladder.lower(bucket)
-  if count == 0 { @swap_remove(slot) } else { @slide(slot, count, lower, lower) }
+  @slide(slot, count, lower, lower)
   count
 }
 
-// Removes a slot, whatever its count. The highest slot takes its number.
-pub fn Counts.swap_remove(edit self, slot: Slot) {
-  proved require @is_valid() and slot < @size()
-  claim @is_valid() and @has_removed(slot, old self)
+// Takes a slot that isn't idle straight down to zero.
+pub fn Counts.reset(edit self, slot: Slot) {
+  proved require @is_valid() and slot < @size() and @count_of(slot) > 0
+  tested claim @is_valid() and @size() == old @size() and @count_of(slot) == 0
+  tested claim every other in 0..@size() { other == slot or @keeps(other, old self) }
 
   bucket = @queues.queue_of(slot)
-  @queues.swap_remove(slot)
+  @queues.move(slot, ground)
   proof size_is_zero_if_empty(@queues, bucket)
   if @queues.size(bucket) == 0 { @ladder.close(bucket) }
 }
 
-// Returns the first slot with the lowest count, unless that count is above the limit.
+// A sweep visits every slot, so it waits until most are idle, and then takes constant time for each
+// that it removes. It comes sooner if idle slots would leave no room for a new one.
+pub fn Counts.needs_sweep(self) -> Bool {
+  proved require @is_valid()
+
+  @queues.size(ground) > min(@active_size() + spare_slots, no_slot - @queues.slot_count())
+}
+
+// Removes the idle slots. The others close up, in the same order.
+pub fn Counts.sweep(edit self) {
+  proved require @is_valid()
+  tested claim @is_valid()
+    and identical(@ladder, old @ladder)
+    and @queues.has_removed(ground, old @queues)
+
+  @queues.remove_all(ground)
+}
+
+// Returns the first slot with the lowest count above zero, unless that count is above the limit.
 pub fn Counts.first_up_to(self, limit: Int) -> Slot? {
   proved require @is_valid()
-  claim if result is some(first) {
-    first < @size()
-      and @count_of(first) <= limit
-      and every slot in 0..@size() { slot == first or @ranks_before(first, slot) }
+  tested claim if result is some(first) {
+    first < @size() and 0 < @count_of(first) <= limit and every slot in 0..@size() {
+      slot == first or @count_of(slot) == 0 or @ranks_before(first, slot)
+    }
   } else {
-    every slot in 0..@size() { @count_of(slot) > limit }
+    every slot in 0..@size() { not 0 < @count_of(slot) <= limit }
   }
 
   lowest = @ladder.higher(ground)
   if lowest != ground and @ladder.count(lowest) <= limit { @queues.first(lowest) } else { none }
 }
 
-// Lowers every count by an amount that's less than the lowest of them.
+// Lowers every count above zero by an amount that's less than the lowest of them.
 pub fn Counts.lower_all(edit self, amount: Int) {
   proved require @is_valid() and amount >= 0
-  proved require every slot in 0..@size() { @count_of(slot) > amount }
-  claim @is_valid() and identical(@queues, old @queues)
-  claim every slot in 0..@size() { @count_of(slot) == (old self).count_of(slot) - amount }
+  proved require every slot in 0..@size() { not 0 < @count_of(slot) <= amount }
+  tested claim @is_valid() and identical(@queues, old @queues)
+  tested claim every slot in 0..@size() {
+    @count_of(slot) == max((old self).count_of(slot) - amount, 0)
+  }
 
   @ladder.lower_all(amount)
 }
@@ -105,7 +138,7 @@ pub fn Counts.lower_all(edit self, amount: Int) {
 // Gives a slot a count that's next to its own. `neighbor` is the next bucket in that direction, and
 // `below` is the lower of that one and the slot's.
 inline fn Counts.slide(edit self, slot: Slot, count: Int, neighbor: BucketId, below: BucketId) {
-  proved require @is_valid() and slot < @size() and count > 0
+  proved require @is_valid() and slot < @size() and count >= 0
   proved require if count == @count_of(slot) + 1 {
     below == @queues.queue_of(slot) and neighbor == @ladder.higher(below)
   } else {
@@ -114,11 +147,11 @@ inline fn Counts.slide(edit self, slot: Slot, count: Int, neighbor: BucketId, be
       and below == neighbor
   }
 
-  claim @is_valid() and @size() == old @size() and @is_last_at(slot, count)
-  claim every other in 0..@size() { other == slot or @keeps(other, old self, other) }
+  tested claim @is_valid() and @size() == old @size() and @is_last_at(slot, count)
+  tested claim every other in 0..@size() { other == slot or @keeps(other, old self) }
 
   bucket = @queues.queue_of(slot)
-  is_alone = @queues.size(bucket) == 1
+  is_alone = @queues.size(bucket) == 1 and bucket != ground
   proof is_alone_or_not(@queues, slot)
   if @ladder.count(neighbor) == count {
     @queues.move(slot, neighbor)
@@ -153,9 +186,9 @@ pub spec fn Counts.ranks_before(self, a: Int, b: Int) -> Bool {
     or (@count_of(a) == @count_of(b) and @queues.arrival(a) < @queues.arrival(b))
 }
 
-// The slot has the count and the place in line that a slot had before.
-pub spec fn Counts.keeps(self, slot: Int, before: Counts, was: Int) -> Bool {
-  @count_of(slot) == before.count_of(was) and @queues.arrival(slot) == before.queues.arrival(was)
+// The slot has the count and the place in line that it had before.
+pub spec fn Counts.keeps(self, slot: Int, before: Counts) -> Bool {
+  @count_of(slot) == before.count_of(slot) and @queues.arrival(slot) == before.queues.arrival(slot)
 }
 
 pub spec fn Counts.is_last_at(self, slot: Int, count: Int) -> Bool {
@@ -164,20 +197,12 @@ pub spec fn Counts.is_last_at(self, slot: Int, count: Int) -> Bool {
   }
 }
 
-pub spec fn Counts.has_removed(self, slot: Int, before: Counts) -> Bool {
-  @size() == before.size() - 1 and every other in 0..@size() {
-    @keeps(other, before, if other == slot { @size() } else { other })
-  }
-}
-
-// Each slot is in an open bucket above the ground, and each such bucket has a slot.
+// Each slot is in an open bucket, and each of those but the ground has a slot.
 pub spec fn Counts.is_valid(self) -> Bool {
   @ladder.is_valid()
     and @queues.is_valid()
     and @queues.queue_count() == @ladder.capacity()
-    and (every slot in 0..@size() {
-      @queues.home(slot) != ground and @ladder.is_open(@queues.home(slot))
-    })
+    and (every slot in 0..@size() { @ladder.is_open(@queues.home(slot)) })
     and every bucket in 1..@ladder.capacity() {
       if @ladder.is_open(bucket) { not @queues.is_empty(bucket) }
     }

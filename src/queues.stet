@@ -20,7 +20,7 @@ spec data History { now: Int, arrivals: List<Int> }
 pub type Queues { links: List<Link>, queues: List<Queue>, history: ProofOnly<History> }
 
 pub fn Queues.new() -> Queues {
-  claim result.is_valid() and result.slot_count() == 0 and result.queue_count() == 0
+  tested claim result.is_valid() and result.slot_count() == 0 and result.queue_count() == 0
 
   Queues { links: [], queues: [], history: proof_only(History { now: 0, arrivals: [] }) }
 }
@@ -58,9 +58,9 @@ pub fn Queues.next(self, slot: Slot) -> Slot {
 // Adds an empty queue, with the next number.
 pub fn Queues.add_queue(edit self) {
   proved require @is_valid()
-  claim @is_valid() and @queue_count() == old @queue_count() + 1
-  claim @slot_count() == old @slot_count()
-  claim every slot in 0..@slot_count() { @keeps(slot, old self, slot) }
+  tested claim @is_valid() and @queue_count() == old @queue_count() + 1
+  tested claim @slot_count() == old @slot_count()
+  tested claim every slot in 0..@slot_count() { @keeps(slot, old self, slot) }
 
   @queues.push(Queue {})
 }
@@ -68,9 +68,9 @@ pub fn Queues.add_queue(edit self) {
 // Adds a slot with the next number, at the back of a queue.
 pub fn Queues.push(edit self, queue: QueueId) {
   proved require @is_valid() and queue < @queue_count() and @slot_count() < no_slot
-  claim @is_valid() and @queue_count() == old @queue_count()
-  claim @slot_count() == old @slot_count() + 1 and @is_last_in(old @slot_count(), queue)
-  claim every slot in 0..old @slot_count() { @keeps(slot, old self, slot) }
+  tested claim @is_valid() and @queue_count() == old @queue_count()
+  tested claim @slot_count() == old @slot_count() + 1 and @is_last_in(old @slot_count(), queue)
+  tested claim every slot in 0..old @slot_count() { @keeps(slot, old self, slot) }
 
   slot = Slot(@links.size)
   @links.push(Link { queue, previous: no_slot, next: no_slot })
@@ -81,28 +81,62 @@ pub fn Queues.push(edit self, queue: QueueId) {
 // Moves a slot to the back of a queue.
 pub fn Queues.move(edit self, slot: Slot, queue: QueueId) {
   proved require @is_valid() and slot < @slot_count() and queue < @queue_count()
-  claim @is_valid() and @queue_count() == old @queue_count()
-  claim @slot_count() == old @slot_count() and @is_last_in(slot, queue)
-  claim every other in 0..@slot_count() { other == slot or @keeps(other, old self, other) }
+  tested claim @is_valid() and @queue_count() == old @queue_count()
+  tested claim @slot_count() == old @slot_count() and @is_last_in(slot, queue)
+  tested claim every other in 0..@slot_count() { other == slot or @keeps(other, old self, other) }
 
   @unlink(slot)
   @link_last(slot, queue)
 }
 
-// Removes a slot. The highest slot takes its number, and keeps its own place in line.
-pub fn Queues.swap_remove(edit self, slot: Slot) {
-  proved require @is_valid() and slot < @slot_count()
-  claim @is_valid() and @has_removed(slot, old self)
+// Removes all the slots in a queue. The others close up, as a Map's entries do after `retain`, and
+// keep their places in line.
+pub fn Queues.remove_all(edit self, queue: QueueId) {
+  proved require @is_valid() and queue < @queue_count()
+  tested claim @is_valid()
+    and @queue_count() == old @queue_count()
+    and @has_removed(queue, old self)
 
-  @unlink(slot)
-  @fill_gap(slot)
+  var new_slots = List.filled(@links.size, no_slot), kept = 0
+  for slot in 0..new_slots.size {
+    // Every link is copied, since a branch on whether it stays would be hard to predict.
+    link = @links[slot]
+    new_slots[slot] = Slot(kept)
+    @links[kept] = link
+    kept += Int(link.queue != queue)
+  }
+
+  @links.truncate(kept)
+  @queues[queue] = Queue {}
+  for edit link in @links {
+    link.previous = renumbered(link.previous, new_slots)
+    link.next = renumbered(link.next, new_slots)
+  }
+
+  for edit other in @queues {
+    other.first = renumbered(other.first, new_slots)
+    other.last = renumbered(other.last, new_slots)
+  }
+
+  @history = proof_only(
+    History {
+      ..@history,
+      arrivals: (old self).slots_outside(queue).map(slot => (old self).arrival(slot)),
+    }
+  )
+}
+
+fn renumbered(slot: Slot, new_slots: [Slot]) -> Slot {
+  if slot == no_slot { no_slot } else { new_slots[slot] }
 }
 
 fn Queues.link_last(edit self, slot: Slot, queue: QueueId) {
   proved require @is_valid_without(slot) and slot < @slot_count() and queue < @queue_count()
-  claim @is_valid() and @queue_count() == old @queue_count() and @slot_count() == old @slot_count()
-  claim @is_last_in(slot, queue)
-  claim every other in 0..@slot_count() { other == slot or @keeps(other, old self, other) }
+  tested claim @is_valid()
+    and @queue_count() == old @queue_count()
+    and @slot_count() == old @slot_count()
+  tested claim @is_last_in(slot, queue)
+  tested claim every other in 0..@slot_count() { other == slot or @keeps(other, old self, other) }
 
   previous = @queues[queue].last
   @links[slot].queue = queue
@@ -114,27 +148,13 @@ fn Queues.link_last(edit self, slot: Slot, queue: QueueId) {
 
 fn Queues.unlink(edit self, slot: Slot) {
   proved require @is_valid() and slot < @slot_count()
-  claim @is_valid_without(slot)
-  claim @queue_count() == old @queue_count() and @slot_count() == old @slot_count()
-  claim every other in 0..@slot_count() { @keeps(other, old self, other) }
+  tested claim @is_valid_without(slot)
+  tested claim @queue_count() == old @queue_count() and @slot_count() == old @slot_count()
+  tested claim every other in 0..@slot_count() { @keeps(other, old self, other) }
 
   Link { queue, previous, next } = @links[slot]
   @join(queue, previous, next)
   @queues[queue].size -= 1
-}
-
-// Moves the highest slot's link over an unlinked one, and tells its neighbors.
-fn Queues.fill_gap(edit self, slot: Slot) {
-  proved require @is_valid_without(slot) and slot < @slot_count()
-  claim @is_valid() and @has_removed(slot, old self)
-
-  _ = @links.swap_remove(slot)
-  @history = proof_only(@history.swap_removed(slot))
-  if slot < @links.size {
-    Link { queue, previous, next } = @links[slot]
-    @join(queue, previous, slot)
-    @join(queue, slot, next)
-  }
 }
 
 // Puts one slot directly behind another. Either may be no_slot, for that end of the queue.
@@ -170,21 +190,17 @@ pub spec fn Queues.is_last_in(self, slot: Int, queue: Int) -> Bool {
   }
 }
 
-pub spec fn Queues.has_removed(self, slot: Int, before: Queues) -> Bool {
-  @queue_count() == before.queue_count()
-    and @slot_count() == before.slot_count() - 1
-    and every other in 0..@slot_count() {
-      @keeps(other, before, if other == slot { @slot_count() } else { other })
-    }
+pub spec fn Queues.slots_outside(self, queue: Int) -> [Int] {
+  range_list(0, @slot_count()).filter(slot => @home(slot) != queue)
+}
+
+pub spec fn Queues.has_removed(self, queue: Int, before: Queues) -> Bool {
+  kept = before.slots_outside(queue)
+  @slot_count() == kept.size and every slot, was in kept { @keeps(slot, before, was) }
 }
 
 spec fn History.with_arrival(self, slot: Int) -> History {
   History { now: @now + 1, arrivals: @arrivals.with_item_at(slot, @now) }
-}
-
-spec fn History.swap_removed(self, slot: Int) -> History {
-  last = @arrivals.last() else return self
-  History { now: @now, arrivals: @arrivals.with_item_at(slot, last)[..@arrivals.size - 1] }
 }
 
 pub spec fn Queues.is_valid(self) -> Bool { @is_valid_without(no_slot) }

@@ -14,7 +14,7 @@ fn Queues.slots(self, queue: QueueId) -> List<Slot> {
 type SmallQueue = u32 where it < 3
 
 // A step's u8 picks one of the slots that there are.
-type Step = push(SmallQueue) | move(u8, SmallQueue) | remove(u8)
+type Step = push(SmallQueue) | move(u8, SmallQueue) | remove_all(SmallQueue)
 
 test "the queues agree with plain lists" (start: List<SmallQueue>, steps: List<Step>) {
   var queues = Queues.new(), model = List.filled(3, List<Slot>())
@@ -32,12 +32,11 @@ test "the queues agree with plain lists" (start: List<SmallQueue>, steps: List<S
         for edit line in model { line.retain(other => other != slot) }
         model[queue].push(slot)
       }
-      :remove(pick) => if total > 0 {
-        slot = Slot(Int(pick) % total)
-        queues.swap_remove(slot)
+      :remove_all(queue) => {
+        queues.remove_all(queue)
+        gone = model[queue].take()
         for edit line in model {
-          line.retain(other => other != slot)
-          if line.find(Slot(total - 1)) is some(at) { line[at] = slot }
+          for edit slot in line { slot -= Slot(gone.count(other => other < slot)) }
         }
       }
     }
