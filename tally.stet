@@ -48,11 +48,14 @@ pub fn Tally.increment(edit self, key: K) -> ignorable Int {
   tested claim every other: K { other == key or @keeps(other, old self) }
   tested claim @is_last_of_its_ties(key)
 
-  if @counts.needs_sweep() { @sweep() }
+  // Idle keys mustn't keep a new one out of a Map that's full.
+  if @keys.size == no_slot and @size() < no_slot { @sweep() }
+
   known = @keys.size
   position = @keys.position_or_insert(key, ())
   if position < known { return @counts.step_up(Slot(position)) }
   @counts.push()
+  if @counts.needs_sweep() { @sweep() }
   1
 }
 
@@ -124,7 +127,7 @@ pub fn Tally.highest(self) -> Int? {
   tested claim every key: K { @count(key) <= (result else 0) }
   tested claim if result is some(count) { count > 0 and @is_in_use(count) }
 
-  @count_in(@counts.ladder.lower(ground))
+  @count_in(@counts.ladder.highest())
 }
 
 // Returns the lowest count above zero, or none if the tally is empty.
@@ -135,7 +138,7 @@ pub fn Tally.lowest(self) -> Int? {
 
   tested claim if result is some(count) { count > 0 and @is_in_use(count) }
 
-  @count_in(@counts.ladder.higher(ground))
+  @count_in(@counts.ladder.lowest())
 }
 
 // Returns the keys with the highest count.
@@ -144,8 +147,8 @@ pub fn Tally.leaders(self) -> Keys<K> {
     result.has_left(key) == (@count(key) > 0 and every other: K { @count(other) <= @count(key) })
   }
 
-  proof count_is_in_use(self, @counts.ladder.lower(ground))
-  @keys_in(@counts.ladder.lower(ground))
+  proof count_is_in_use(self, @counts.ladder.highest())
+  @keys_in(@counts.ladder.highest())
 }
 
 // Returns the keys with the lowest count above zero.
@@ -155,8 +158,8 @@ pub fn Tally.laggards(self) -> Keys<K> {
       == (@count(key) > 0 and every other: K { not 0 < @count(other) < @count(key) })
   }
 
-  proof count_is_in_use(self, @counts.ladder.higher(ground))
-  @keys_in(@counts.ladder.higher(ground))
+  proof count_is_in_use(self, @counts.ladder.lowest())
+  @keys_in(@counts.ladder.lowest())
 }
 
 // Returns the keys with a given count. There are none at zero or below. To find them, it walks the

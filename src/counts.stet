@@ -40,19 +40,19 @@ pub fn Counts.active_size(self) -> Size {
 }
 
 // Adds a slot with the next number, and a count of one.
-pub fn Counts.push(edit self) {
+pub inline fn Counts.push(edit self) {
   proved require @is_valid() and @size() < no_slot
   tested claim @is_valid() and @size() == old @size() + 1
   tested claim @is_last_at(old @size(), 1)
   tested claim every slot in 0..old @size() { @keeps(slot, old self) }
 
-  lowest = @ladder.higher(ground)
+  lowest = @ladder.lowest()
   bucket = if @ladder.count(lowest) == 1 { lowest } else { @open_above(ground, 1) }
   @queues.push(bucket)
 }
 
 // Adds one to a slot's count, and returns the new count.
-pub fn Counts.step_up(edit self, slot: Slot) -> Int {
+pub inline fn Counts.step_up(edit self, slot: Slot) -> Int {
   proved require @is_valid() and slot < @size()
   tested claim @is_valid() and @size() == old @size()
   tested claim result == (old self).count_of(slot) + 1 and @is_last_at(slot, result)
@@ -65,7 +65,7 @@ pub fn Counts.step_up(edit self, slot: Slot) -> Int {
 }
 
 // Takes one from the count of a slot that isn't idle, and returns the new count.
-pub fn Counts.step_down(edit self, slot: Slot) -> Int {
+pub inline fn Counts.step_down(edit self, slot: Slot) -> Int {
   proved require @is_valid() and slot < @size() and @count_of(slot) > 0
   tested claim @is_valid() and @size() == old @size()
   tested claim result == (old self).count_of(slot) - 1 and @is_last_at(slot, result)
@@ -84,18 +84,15 @@ pub fn Counts.reset(edit self, slot: Slot) {
   tested claim @is_valid() and @size() == old @size() and @count_of(slot) == 0
   tested claim every other in 0..@size() { other == slot or @keeps(other, old self) }
 
-  bucket = @queues.queue_of(slot)
-  @queues.move(slot, ground)
-  proof size_is_zero_if_empty(@queues, bucket)
-  if @queues.size(bucket) == 0 { @ladder.close(bucket) }
+  @transfer(slot, ground)
 }
 
 // A sweep visits every slot, so it waits until most are idle, and then takes constant time for each
-// that it removes. It comes sooner if idle slots would leave no room for a new one.
+// that it removes.
 pub fn Counts.needs_sweep(self) -> Bool {
   proved require @is_valid()
 
-  @queues.size(ground) > min(@active_size() + spare_slots, no_slot - @queues.slot_count())
+  @queues.size(ground) > @active_size() + spare_slots
 }
 
 // Removes the idle slots. The others close up, in the same order.
@@ -119,7 +116,7 @@ pub fn Counts.first_up_to(self, limit: Int) -> Slot? {
     every slot in 0..@size() { not 0 < @count_of(slot) <= limit }
   }
 
-  lowest = @ladder.higher(ground)
+  lowest = @ladder.lowest()
   if lowest != ground and @ladder.count(lowest) <= limit { @queues.first(lowest) } else { none }
 }
 
@@ -151,18 +148,30 @@ inline fn Counts.slide(edit self, slot: Slot, count: Int, neighbor: BucketId, be
   tested claim every other in 0..@size() { other == slot or @keeps(other, old self) }
 
   bucket = @queues.queue_of(slot)
-  is_alone = @queues.size(bucket) == 1 and bucket != ground
   proof is_alone_or_not(@queues, slot)
   if @ladder.count(neighbor) == count {
-    @queues.move(slot, neighbor)
-    if is_alone { @ladder.close(bucket) }
-  } else if is_alone {
+    @transfer(slot, neighbor)
+  } else if @queues.size(bucket) == 1 and bucket != ground {
     // This is the usual case for a busy key, which takes its bucket along.
     @ladder.relabel(bucket, count)
   } else {
     opened = @open_above(below, count)
     @queues.move(slot, opened)
   }
+}
+
+// Moves a slot to another open bucket, and closes its own if that's left empty.
+inline fn Counts.transfer(edit self, slot: Slot, to: BucketId) {
+  proved require @is_valid() and slot < @size() and @ladder.is_open(to)
+  tested claim @is_valid()
+    and @size() == old @size()
+    and @is_last_at(slot, (old @ladder).count_of(to))
+  tested claim every other in 0..@size() { other == slot or @keeps(other, old self) }
+
+  bucket = @queues.queue_of(slot)
+  @queues.move(slot, to)
+  proof size_is_zero_if_empty(@queues, bucket)
+  if @queues.size(bucket) == 0 and bucket != ground { @ladder.close(bucket) }
 }
 
 fn Counts.open_above(edit self, lower: BucketId, count: Int) -> BucketId {

@@ -11,10 +11,12 @@ pub type BucketId = u32
 // so no link is ever missing.
 pub const ground: BucketId = 0
 
-// A rung's count is its level less the ground's, so raising the ground lowers every count.
-type Rung { level: Int, lower: BucketId, higher: BucketId }
+type Level = Int where it >= 0
 
-pub type Ladder { rungs: List<Rung>, closed: List<BucketId> }
+// A rung's count is its level less the ground's, so raising the ground lowers every count.
+type Rung { level: Level, lower: BucketId, higher: BucketId }
+
+pub type Ladder { rungs: List<Rung>, closed: List<BucketId> } where rungs.size > 0
 
 pub fn Ladder.new() -> Ladder {
   claim result.is_valid() and result.capacity() == 1
@@ -43,6 +45,11 @@ pub fn Ladder.lower(self, bucket: BucketId) -> BucketId {
   @rungs[bucket].lower
 }
 
+// These return the ground if it's the only bucket.
+pub fn Ladder.lowest(self) -> BucketId { @rungs[ground].higher }
+
+pub fn Ladder.highest(self) -> BucketId { @rungs[ground].lower }
+
 // Returns the bucket for a count, or the ground if there's none. It walks from the end whose count
 // is nearer.
 pub fn Ladder.find(self, count: Int) -> BucketId {
@@ -52,8 +59,8 @@ pub fn Ladder.find(self, count: Int) -> BucketId {
     if @is_open(bucket) and @count_of(bucket) == count { result == bucket }
   }
 
-  lowest = @higher(ground)
-  highest = @lower(ground)
+  lowest = @lowest()
+  highest = @highest()
   if not @count(lowest) <= count <= @count(highest) { return ground }
 
   var bucket = lowest
@@ -118,7 +125,7 @@ pub fn Ladder.relabel(edit self, bucket: BucketId, count: Int) {
 // Lowers every count by an amount that's less than the lowest of them.
 pub fn Ladder.lower_all(edit self, amount: Int) {
   proved require @is_valid() and amount >= 0
-  proved require @higher(ground) == ground or amount < @count_of(@higher(ground))
+  proved require @lowest() == ground or amount < @count_of(@lowest())
   claim @is_valid() and @capacity() == old @capacity()
   claim every bucket in 1..@capacity() {
     @is_open(bucket) == (old self).is_open(bucket)
@@ -126,7 +133,7 @@ pub fn Ladder.lower_all(edit self, amount: Int) {
   }
 
   // The ground only rises while there's a rung above it, so no amount can make a level overflow.
-  if @higher(ground) != ground { @rungs[ground].level += amount }
+  if @lowest() != ground { @rungs[ground].level += amount }
 }
 
 fn Ladder.level_for(self, count: Int) -> Int {
@@ -167,7 +174,6 @@ pub spec fn Ladder.keeps_all_but(self, before: Ladder, changed: Int) -> Bool {
 pub spec fn Ladder.is_valid(self) -> Bool {
   @is_open(ground)
     and @rungs.size <= 1 << 32
-    and @rungs[ground].level >= 0
     and (every bucket in @closed { bucket < @rungs.size })
     and (every j in 0..@closed.size {
       every i in 0..j { @closed[i] != @closed[j] }

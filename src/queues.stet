@@ -138,11 +138,12 @@ fn Queues.link_last(edit self, slot: Slot, queue: QueueId) {
   tested claim @is_last_in(slot, queue)
   tested claim every other in 0..@slot_count() { other == slot or @keeps(other, old self, other) }
 
-  previous = @queues[queue].last
-  @links[slot].queue = queue
-  @join(queue, previous, slot)
-  @join(queue, slot, no_slot)
-  @queues[queue].size += 1
+  edit line = @queues[queue]
+  previous = line.last
+  if previous == no_slot { line.first = slot } else { @links[previous].next = slot }
+  @links[slot] = Link { queue, previous, next: no_slot }
+  line.last = slot
+  line.size += 1
   @history = proof_only(@history.with_arrival(slot))
 }
 
@@ -152,15 +153,15 @@ fn Queues.unlink(edit self, slot: Slot) {
   tested claim @queue_count() == old @queue_count() and @slot_count() == old @slot_count()
   tested claim every other in 0..@slot_count() { @keeps(other, old self, other) }
 
+  // Whether a slot is at an end is hard to predict, so each `if` only chooses a value, which takes
+  // no branch. A write that has no neighbor to go to goes to the slot itself, and changes nothing.
   Link { queue, previous, next } = @links[slot]
-  @join(queue, previous, next)
-  @queues[queue].size -= 1
-}
-
-// Puts one slot directly behind another. Either may be no_slot, for that end of the queue.
-inline fn Queues.join(edit self, queue: QueueId, front: Slot, back: Slot) {
-  if front == no_slot { @queues[queue].first = back } else { @links[front].next = back }
-  if back == no_slot { @queues[queue].last = front } else { @links[back].previous = front }
+  edit line = @queues[queue]
+  line.first = if previous == no_slot { next } else { line.first }
+  line.last = if next == no_slot { previous } else { line.last }
+  line.size -= 1
+  @links[if previous == no_slot { slot } else { previous }].next = next
+  @links[if next == no_slot { slot } else { next }].previous = previous
 }
 
 // The claims are written in these terms.
