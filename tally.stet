@@ -95,31 +95,7 @@ pub fn Tally.lower_all(edit self, amount: Amount = 1) -> List<K> {
   tested claim every key: K { @count(key) == max((old self).count(key) - amount, 0) }
   tested claim every key: K { @count(key) == 0 or @arrival(key) == (old self).arrival(key) }
 
-  // It looks at the front of the lowest bucket once for each key that it returns, and once more.
-  tested claim Counts.first_up_to.calls.size == result.size + 1
-
-  var ran_out = List<K>()
-  while @counts.first_up_to(amount) is some(slot) {
-    invariant @counts.is_valid() and @counts.size() == @keys.size
-    invariant every key: K {
-      if ran_out.has(key) { @count(key) == 0 } else { @keeps(key, old self) }
-    }
-
-    invariant every key in ran_out { 0 < (old self).count(key) <= amount }
-    invariant (old self).is_ranked(ran_out)
-    invariant every gone in ran_out {
-      every key: K { @count(key) == 0 or (old self).ranks_before(gone, key) }
-    }
-
-    invariant Counts.first_up_to.calls.size == ran_out.size
-    decreases @counts.active_size()
-
-    ran_out.push(@keys.key_at(slot))
-    @counts.reset(slot)
-  }
-
-  @counts.lower_all(amount)
-  ran_out
+  @counts.lower_all(amount).map(slot => copy @keys.key_at(slot))
 }
 
 // Returns the highest count, or none if the tally is empty.

@@ -105,31 +105,24 @@ pub fn Counts.sweep(edit self) {
   @queues.remove_all(ground)
 }
 
-// Returns the first slot with the lowest count above zero, unless that count is above the limit.
-pub fn Counts.first_up_to(self, limit: Int) -> Slot? {
-  proved require @is_valid()
-  tested claim if result is some(first) {
-    first < @size() and 0 < @count_of(first) <= limit and every slot in 0..@size() {
-      slot == first or @count_of(slot) == 0 or @ranks_before(first, slot)
-    }
-  } else {
-    every slot in 0..@size() { not 0 < @count_of(slot) <= limit }
-  }
-
-  lowest = @ladder.lowest()
-  if lowest != ground and @ladder.count(lowest) <= limit { @queues.first(lowest) } else { none }
-}
-
-// Lowers every count above zero by an amount that's less than the lowest of them.
-pub fn Counts.lower_all(edit self, amount: Int) {
+// Lowers every count, but not below zero. Returns the slots that ran out, in order of rank.
+pub fn Counts.lower_all(edit self, amount: Int) -> List<Slot> {
   proved require @is_valid() and amount >= 0
-  proved require every slot in 0..@size() { not 0 < @count_of(slot) <= amount }
-  tested claim @is_valid() and identical(@queues, old @queues)
+  tested claim @is_valid() and @size() == old @size()
   tested claim every slot in 0..@size() {
     @count_of(slot) == max((old self).count_of(slot) - amount, 0)
   }
 
+  var ran_out = List<Slot>()
+  loop {
+    lowest = @ladder.lowest()
+    if lowest == ground or @ladder.count(lowest) > amount { break }
+    @queues.move_all(lowest, ground, edit ran_out)
+    @ladder.close(lowest)
+  }
+
   @ladder.lower_all(amount)
+  ran_out
 }
 
 // Gives a slot a count that's next to its own. `neighbor` is the next bucket in that direction, and

@@ -89,6 +89,33 @@ pub fn Queues.move(edit self, slot: Slot, queue: QueueId) {
   @link_last(slot, queue)
 }
 
+// Moves a whole queue to the back of another, and adds its slots to `moved`, in order.
+pub fn Queues.move_all(edit self, from: QueueId, to: QueueId, edit moved: List<Slot>) {
+  proved require @is_valid() and not @is_empty(from) and to < @queue_count() and to != from
+  tested claim @is_valid() and @queue_count() == old @queue_count()
+  tested claim @slot_count() == old @slot_count()
+  tested claim every slot in 0..@slot_count() {
+    if (old self).home(slot) == from { @home(slot) == to } else { @keeps(slot, old self, slot) }
+  }
+
+  Queue { first, last, size } = @queues[from]
+  moved.reserve(size)
+  var slot = first
+  while slot != no_slot {
+    moved.push(slot)
+    @links[slot].queue = to
+    slot = @next(slot)
+  }
+
+  @queues[from] = Queue {}
+  edit line = @queues[to]
+  if line.last == no_slot { line.first = first } else { @links[line.last].next = first }
+  @links[first].previous = line.last
+  line.last = last
+  line.size += size
+  @history = proof_only((old self).history_after_moving(from))
+}
+
 // Removes all the slots in a queue. The others close up, as a Map's entries do after `retain`, and
 // keep their places in line.
 pub fn Queues.remove_all(edit self, queue: QueueId) {
@@ -202,6 +229,14 @@ pub spec fn Queues.has_removed(self, queue: Int, before: Queues) -> Bool {
 
 spec fn History.with_arrival(self, slot: Int) -> History {
   History { now: @now + 1, arrivals: @arrivals.with_item_at(slot, @now) }
+}
+
+// A queue's slots all arrive again, in the same order.
+spec fn Queues.history_after_moving(self, queue: Int) -> History {
+  now = @history.now
+  arrivals = range_list(0, @slot_count())
+    .map(slot => @arrival(slot) + if @home(slot) == queue { now } else { 0 })
+  History { now: 2 * now, arrivals }
 }
 
 pub spec fn Queues.is_valid(self) -> Bool { @is_valid_without(no_slot) }
