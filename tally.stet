@@ -300,7 +300,7 @@ pub Buckets<K> is Iterator {
       }
     }
 
-    Counts { ladder, queues } = @tally.counts
+    Counts { ladder, queues, .. } = @tally.counts
     bucket = if @is_ascending { ladder.higher(@latest) } else { ladder.lower(@latest) }
     if bucket == ground { return none }
     proof count_is_in_use(@tally, bucket)

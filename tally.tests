@@ -132,3 +132,14 @@ test "a key at zero is in no answer, before a sweep or after it" {
   expect tally.lower_all() == ["cy", "di", "bo"]
   expect tally.is_empty() and tally.leaders().first() is none and tally.size_at(0) == 0
 }
+
+test "keys that have left don't make a growing tally double its memory" {
+  var tally = Tally<Int>.new()
+  for key in 0..1200 {
+    tally.increment(key)
+    if key % 5 == 0 { tally.decrement(key) }
+    expect tally.keys.size <= 1024
+  }
+
+  expect tally.laggards().list() == List.filled_by(1200, key => key).filter(key => key % 5 != 0)
+}

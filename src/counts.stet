@@ -10,7 +10,8 @@ import ./queues { Queues, Slot, is_alone_or_not, no_slot, size_is_zero_if_empty 
 // This many idle slots never call for a sweep, so that a tiny tally isn't swept all the time.
 const spare_slots = 16
 
-pub type Counts { pub readonly ladder: Ladder, pub readonly queues: Queues }
+// `swept_size` is the number of slots that the last sweep left.
+pub type Counts { pub readonly ladder: Ladder, pub readonly queues: Queues, swept_size: Size = 0 }
 
 pub fn Counts.new() -> Counts {
   tested claim result.is_valid() and result.size() == 0
@@ -87,12 +88,17 @@ pub fn Counts.reset(edit self, slot: Slot) {
   @transfer(slot, ground)
 }
 
-// A sweep visits every slot, so it waits until most are idle, and then takes constant time for each
-// that it removes.
+// A sweep visits every slot. To take constant time for each step, it waits until most slots are
+// idle, or at least half are new since the last one.
 pub fn Counts.needs_sweep(self) -> Bool {
   proved require @is_valid()
 
-  @queues.size(ground) > @active_size() + spare_slots
+  size = @queues.slot_count()
+  idle = @queues.size(ground)
+  if idle > size - idle + spare_slots { return true }
+
+  // Lists and Maps double their memory after a power of two, which a sweep may avoid.
+  size.is_power_of_two() and size >= 2 * @swept_size and idle > size / 16 + spare_slots
 }
 
 // Removes the idle slots. The others close up, in the same order.
@@ -103,6 +109,7 @@ pub fn Counts.sweep(edit self) {
     and @queues.has_removed(ground, old @queues)
 
   @queues.remove_all(ground)
+  @swept_size = @queues.slot_count()
 }
 
 // Lowers every count, but not below zero. Returns the slots that ran out, in order of rank.
