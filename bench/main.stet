@@ -69,6 +69,21 @@ fn measure(key_count: Int) {
   Console.print("  {lower_ns} ns for each call of lower_all and each key that ran out")
 }
 
+// Each key steps up once, later steps down and never comes back, so keeping it at zero can't pay.
+fn measure_turnover(key_count: Int) {
+  var tally = Tally<Int>.new()
+  step_ns = time_each(
+    step_count,
+    () => for key in 0..step_count / 2 {
+      tally.increment(key * 7919)
+      tally.decrement((key - key_count) * 7919)
+    },
+  )
+
+  Console.print("{step_ns} ns to step while {tally.size().with_commas()} keys turn over")
+}
+
 fn main() {
   for key_count in [10, 1_000, 100_000, 1_000_000, 10_000_000] { measure(key_count) }
+  for key_count in [2, 10, 1_000, 100_000, 1_000_000] { measure_turnover(key_count) }
 }
