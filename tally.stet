@@ -24,19 +24,27 @@ pub type Tally<K: Key + Copy + Owned> {
   claim @counts.is_valid() and @counts.size() == @keys.size
 
 pub fn Tally.new() -> Tally<K> {
-  tested claim every key: K { result.count(key) == 0 }
+  claim every key: K { result.count(key) == 0 }
 
   Tally { keys: Map(), counts: Counts.new() }
 }
 
 // Returns the number of keys whose count is above zero.
-pub fn Tally.size(self) -> Size { @counts.active_size() }
+pub fn Tally.size(self) -> Size {
+  claim result == @keys.entry_list().count(entry => @count(entry.key) > 0)
+
+  prove every slot, entry in @keys.entry_list() {
+    (@counts.queues.home(slot) != ground) == (@count(entry.key) > 0)
+  }
+
+  @counts.active_size()
+}
 
 pub fn Tally.is_empty(self) -> Bool { @size() == 0 }
 
 // Returns a key's count, which is zero if it isn't in the tally.
 pub fn Tally.count(self, key: K) -> Int {
-  tested claim result >= 0 and (result == 0 or @keys.has(key))
+  claim result >= 0 and (result == 0 or @keys.has(key))
 
   position = @keys.position(key) else return 0
   @counts.count(Slot(position))
@@ -44,9 +52,9 @@ pub fn Tally.count(self, key: K) -> Int {
 
 // Adds one to a key's count, and returns the new count.
 pub fn Tally.increment(edit self, key: K) -> ignorable Int {
-  tested claim result == (old self).count(key) + 1 and @count(key) == result
-  tested claim every other: K { other == key or @keeps(other, old self) }
-  tested claim @is_last_of_its_ties(key)
+  claim result == (old self).count(key) + 1 and @count(key) == result
+  claim every other: K { other == key or @keeps(other, old self) }
+  claim @is_last_of_its_ties(key)
 
   // Idle keys mustn't keep a new one out of a Map that's full.
   if @keys.size == no_slot and @size() < no_slot { @sweep() }
@@ -62,24 +70,19 @@ pub fn Tally.increment(edit self, key: K) -> ignorable Int {
 // Takes one from a key's count, and returns the new count. At zero, the key leaves the tally. If it
 // wasn't there, this changes nothing and returns none.
 pub fn Tally.decrement(edit self, key: K) -> ignorable Int? {
-  tested claim @count(key) == max((old self).count(key) - 1, 0)
-  tested claim if (old self).count(key) > 0 { result == @count(key) } else { result is none }
-  tested claim every other: K { other == key or @keeps(other, old self) }
-  tested claim @count(key) == 0 or @is_last_of_its_ties(key)
+  claim @count(key) == max((old self).count(key) - 1, 0)
+  claim if (old self).count(key) > 0 { result == @count(key) } else { result is none }
+  claim every other: K { other == key or @keeps(other, old self) }
+  claim @count(key) == 0 or @is_last_of_its_ties(key)
 
   @counts.step_down(try @active_slot(key))
 }
 
 // Drops a key and returns the count that it had, or none if it wasn't there.
 pub fn Tally.remove(edit self, key: K) -> ignorable Int? {
-  tested claim @count(key) == 0
-  tested claim if (old self).count(key) > 0 {
-    result == (old self).count(key)
-  } else {
-    result is none
-  }
-
-  tested claim every other: K { other == key or @keeps(other, old self) }
+  claim @count(key) == 0
+  claim if (old self).count(key) > 0 { result == (old self).count(key) } else { result is none }
+  claim every other: K { other == key or @keeps(other, old self) }
 
   slot = try @active_slot(key)
   count = @counts.count(slot)
@@ -90,36 +93,36 @@ pub fn Tally.remove(edit self, key: K) -> ignorable Int? {
 // Lowers every count, and removes and returns the keys that ran out. Those with lower counts come
 // first, and tied keys stay in order. Its time depends only on how many keys it returns.
 pub fn Tally.lower_all(edit self, amount: Amount = 1) -> List<K> {
-  tested claim every key: K { result.has(key) == (0 < (old self).count(key) <= amount) }
-  tested claim (old self).is_ranked(result)
-  tested claim every key: K { @count(key) == max((old self).count(key) - amount, 0) }
-  tested claim every key: K { @count(key) == 0 or @arrival(key) == (old self).arrival(key) }
+  claim every key: K { result.has(key) == (0 < (old self).count(key) <= amount) }
+  claim (old self).is_ranked(result)
+  claim every key: K { @count(key) == max((old self).count(key) - amount, 0) }
+  claim every key: K { @count(key) == 0 or @arrival(key) == (old self).arrival(key) }
 
   @counts.lower_all(amount).map(slot => copy @keys.key_at(slot))
 }
 
 // Returns the highest count, or none if the tally is empty.
 pub fn Tally.highest(self) -> Int? {
-  tested claim every key: K { @count(key) <= (result else 0) }
-  tested claim if result is some(count) { count > 0 and @is_in_use(count) }
+  claim every key: K { @count(key) <= (result else 0) }
+  claim if result is some(count) { count > 0 and @is_in_use(count) }
 
   @count_in(@counts.ladder.highest())
 }
 
 // Returns the lowest count above zero, or none if the tally is empty.
 pub fn Tally.lowest(self) -> Int? {
-  tested claim every key: K {
+  claim every key: K {
     @count(key) == 0 or (result is some(count) and count <= @count(key))
   }
 
-  tested claim if result is some(count) { count > 0 and @is_in_use(count) }
+  claim if result is some(count) { count > 0 and @is_in_use(count) }
 
   @count_in(@counts.ladder.lowest())
 }
 
 // Returns the keys with the highest count.
 pub fn Tally.leaders(self) -> Keys<K> {
-  tested claim identical(result.tally, self) and every key: K {
+  claim identical(result.tally, self) and every key: K {
     result.has_left(key) == (@count(key) > 0 and every other: K { @count(other) <= @count(key) })
   }
 
@@ -129,7 +132,7 @@ pub fn Tally.leaders(self) -> Keys<K> {
 
 // Returns the keys with the lowest count above zero.
 pub fn Tally.laggards(self) -> Keys<K> {
-  tested claim identical(result.tally, self) and every key: K {
+  claim identical(result.tally, self) and every key: K {
     result.has_left(key)
       == (@count(key) > 0 and every other: K { not 0 < @count(other) < @count(key) })
   }
@@ -141,7 +144,7 @@ pub fn Tally.laggards(self) -> Keys<K> {
 // Returns the keys with a given count. There are none at zero or below. To find them, it walks the
 // buckets from the nearer extreme.
 pub fn Tally.keys_at(self, count: Int) -> Keys<K> {
-  tested claim result.lists(self, count)
+  claim result.lists(self, count)
 
   @keys_in(@counts.ladder.find(count))
 }
@@ -149,7 +152,7 @@ pub fn Tally.keys_at(self, count: Int) -> Keys<K> {
 // Returns the number of keys with a given count. It finds their bucket as `keys_at` does, but
 // doesn't visit them.
 pub fn Tally.size_at(self, count: Int) -> Size {
-  tested claim result == @number_at(count)
+  claim result == @number_at(count)
 
   bucket = @counts.ladder.find(count)
   if bucket == ground { return 0 }
@@ -159,14 +162,14 @@ pub fn Tally.size_at(self, count: Int) -> Size {
 
 // Returns a bucket for each count in use, from the lowest up.
 pub fn Tally.ascending(self) -> Buckets<K> {
-  tested claim result.walks(self, true) and result.latest_count() == 0
+  claim result.walks(self, true) and result.latest_count() == 0
 
   Buckets { tally: self, is_ascending: true }
 }
 
 // Returns a bucket for each count in use, from the highest down.
 pub fn Tally.descending(self) -> Buckets<K> {
-  tested claim result.walks(self, false) and result.latest_count() == 0
+  claim result.walks(self, false) and result.latest_count() == 0
 
   Buckets { tally: self, is_ascending: false }
 }
@@ -179,32 +182,39 @@ fn Tally.active_slot(self, key: K) -> Slot? {
 
 // Forgets the keys whose count is zero.
 fn Tally.sweep(edit self) {
-  tested claim every key: K { @keeps(key, old self) }
+  claim every key: K { @keeps(key, old self) }
 
-  var slot = -1
-  @keys.retain((_, _) => {
+  // `retain` visits the keys in order, so counting its calls gives each key's slot.
+  spec var kept = @keys.entry_list()[..0]
+  var slot = 0
+  @keys.retain((_key, _) => {
+    spec survivors = @counts.queues.slots_outside(ground, slot)
+
+    invariant kept.size == survivors.size
+    invariant every now, was in survivors { kept[now].key == (old @keys).key_at(was) }
+
+    stays = not @counts.is_idle(Slot(slot))
+    spec kept = if stays { kept + [MapEntry { key: _key, value: () }] } else { kept }
     slot += 1
-    not @counts.is_idle(Slot(slot))
+    stays
   })
 
+  prove @keys.size == kept.size
+  prove every now in 0..kept.size { @keys.key_at(now) == kept[now].key }
   @counts.sweep()
 }
 
 fn Tally.keys_in(self, bucket: BucketId) -> Keys<K> {
   proved require @counts.ladder.is_open(bucket)
-  tested claim result.lists(self, @counts.ladder.count_of(bucket))
+  claim result.lists(self, @counts.ladder.count_of(bucket))
 
   Keys { tally: self, slot: if bucket == ground { no_slot } else { @counts.queues.first(bucket) } }
 }
 
 fn Tally.count_in(self, bucket: BucketId) -> Int? {
   proved require @counts.ladder.is_open(bucket)
-  tested claim if result is some(count) { count > 0 and @is_in_use(count) }
-  tested claim if bucket == ground {
-    result is none
-  } else {
-    result == @counts.ladder.count_of(bucket)
-  }
+  claim if result is some(count) { count > 0 and @is_in_use(count) }
+  claim if bucket == ground { result is none } else { result == @counts.ladder.count_of(bucket) }
 
   proof count_is_in_use(self, bucket)
   if bucket == ground { none } else { @counts.ladder.count(bucket) }
@@ -217,8 +227,8 @@ pub type Keys<K: Key + Copy + Owned> { tally: read Tally<K>, slot: Slot }
 
 pub Keys<K> is Iterator {
   fn next(edit self) -> read K? {
-    tested claim identical(@tally, old @tally)
-    tested claim if result is some(first) {
+    claim identical(@tally, old @tally)
+    claim if result is some(first) {
       (old self).has_left(first) and every key: K {
         @has_left(key) == ((old self).has_left(key) and key != first)
           and if @has_left(key) { @tally.ranks_before(first, key) }
@@ -236,8 +246,8 @@ pub Keys<K> is Iterator {
 
 // Copies the remaining keys into a list, which no longer borrows the tally.
 pub fn Keys.list(take self) -> List<K> {
-  tested claim every key: K { result.has(key) == (old self).has_left(key) }
-  tested claim (old @tally).is_ranked(result)
+  claim every key: K { result.has(key) == (old self).has_left(key) }
+  claim (old @tally).is_ranked(result)
 
   var keys = List<K>()
   while @next() is some(key) {
@@ -266,7 +276,7 @@ pub type Bucket<K: Key + Copy + Owned> {
 }
 
 pub fn Bucket.keys(self) -> Keys<K> {
-  tested claim identical(result, @members)
+  claim identical(result, @members)
 
   @members
 }
@@ -281,8 +291,8 @@ pub type Buckets<K: Key + Copy + Owned> {
 
 pub Buckets<K> is Iterator {
   fn next(edit self) -> Bucket<K>? {
-    tested claim identical(@tally, old @tally) and @is_ascending == old @is_ascending
-    tested claim if result is some(bucket) {
+    claim identical(@tally, old @tally) and @is_ascending == old @is_ascending
+    claim if result is some(bucket) {
       bucket.count == @latest_count()
         and @tally.is_in_use(bucket.count)
         and (old self).has_left(bucket.count)
@@ -293,7 +303,7 @@ pub Buckets<K> is Iterator {
     }
 
     // No count that's in use is passed over.
-    tested claim every key: K {
+    claim every key: K {
       count = @tally.count(key)
       if (old self).has_left(count) {
         result is some(bucket) and (bucket.count == count or @has_left(count))
@@ -349,7 +359,7 @@ pub spec fn Tally.is_last_of_its_ties(self, key: K) -> Bool {
 }
 
 pub spec fn Tally.is_in_use(self, count: Int) -> Bool {
-  any slot in 0..@keys.size { @count(@keys.key_at(slot)) == count }
+  count > 0 and any slot in 0..@keys.size { @count(@keys.key_at(slot)) == count }
 }
 
 pub spec fn Tally.number_at(self, count: Int) -> Int {

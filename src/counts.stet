@@ -14,7 +14,7 @@ const spare_slots = 16
 pub type Counts { pub readonly ladder: Ladder, pub readonly queues: Queues, swept_size: Size = 0 }
 
 pub fn Counts.new() -> Counts {
-  tested claim result.is_valid() and result.size() == 0
+  claim result.is_valid() and result.size() == 0
 
   var queues = Queues.new()
   queues.add_queue()  // This is the ground's.
@@ -43,9 +43,9 @@ pub fn Counts.active_size(self) -> Size {
 // Adds a slot with the next number, and a count of one.
 pub inline fn Counts.push(edit self) {
   proved require @is_valid() and @size() < no_slot
-  tested claim @is_valid() and @size() == old @size() + 1
-  tested claim @is_last_at(old @size(), 1)
-  tested claim every slot in 0..old @size() { @keeps(slot, old self) }
+  claim @is_valid() and @size() == old @size() + 1
+  claim @is_last_at(old @size(), 1)
+  claim every slot in 0..old @size() { @keeps(slot, old self) }
 
   lowest = @ladder.lowest()
   bucket = if @ladder.count(lowest) == 1 { lowest } else { @open_above(ground, 1) }
@@ -55,9 +55,9 @@ pub inline fn Counts.push(edit self) {
 // Adds one to a slot's count, and returns the new count.
 pub inline fn Counts.step_up(edit self, slot: Slot) -> Int {
   proved require @is_valid() and slot < @size()
-  tested claim @is_valid() and @size() == old @size()
-  tested claim result == (old self).count_of(slot) + 1 and @is_last_at(slot, result)
-  tested claim every other in 0..@size() { other == slot or @keeps(other, old self) }
+  claim @is_valid() and @size() == old @size()
+  claim result == (old self).count_of(slot) + 1 and @is_last_at(slot, result)
+  claim every other in 0..@size() { other == slot or @keeps(other, old self) }
 
   bucket = @queues.queue_of(slot)
   count = @ladder.count(bucket).checked_add(1) else too_many_steps()
@@ -68,9 +68,9 @@ pub inline fn Counts.step_up(edit self, slot: Slot) -> Int {
 // Takes one from the count of a slot that isn't idle, and returns the new count.
 pub inline fn Counts.step_down(edit self, slot: Slot) -> Int {
   proved require @is_valid() and slot < @size() and @count_of(slot) > 0
-  tested claim @is_valid() and @size() == old @size()
-  tested claim result == (old self).count_of(slot) - 1 and @is_last_at(slot, result)
-  tested claim every other in 0..@size() { other == slot or @keeps(other, old self) }
+  claim @is_valid() and @size() == old @size()
+  claim result == (old self).count_of(slot) - 1 and @is_last_at(slot, result)
+  claim every other in 0..@size() { other == slot or @keeps(other, old self) }
 
   bucket = @queues.queue_of(slot)
   count = @ladder.count(bucket) - 1
@@ -82,8 +82,8 @@ pub inline fn Counts.step_down(edit self, slot: Slot) -> Int {
 // Takes a slot that isn't idle straight down to zero.
 pub fn Counts.reset(edit self, slot: Slot) {
   proved require @is_valid() and slot < @size() and @count_of(slot) > 0
-  tested claim @is_valid() and @size() == old @size() and @count_of(slot) == 0
-  tested claim every other in 0..@size() { other == slot or @keeps(other, old self) }
+  claim @is_valid() and @size() == old @size() and @count_of(slot) == 0
+  claim every other in 0..@size() { other == slot or @keeps(other, old self) }
 
   @transfer(slot, ground)
 }
@@ -104,9 +104,7 @@ pub fn Counts.needs_sweep(self) -> Bool {
 // Removes the idle slots. The others close up, in the same order.
 pub fn Counts.sweep(edit self) {
   proved require @is_valid()
-  tested claim @is_valid()
-    and identical(@ladder, old @ladder)
-    and @queues.has_removed(ground, old @queues)
+  claim @is_valid() and identical(@ladder, old @ladder) and @queues.has_removed(ground, old @queues)
 
   @queues.remove_all(ground)
   @swept_size = @queues.slot_count()
@@ -115,13 +113,37 @@ pub fn Counts.sweep(edit self) {
 // Lowers every count, but not below zero. Returns the slots that ran out, in order of rank.
 pub fn Counts.lower_all(edit self, amount: Int) -> List<Slot> {
   proved require @is_valid() and amount >= 0
-  tested claim @is_valid() and @size() == old @size()
-  tested claim every slot in 0..@size() {
+  claim @is_valid() and @size() == old @size()
+  claim every slot in 0..@size() {
     @count_of(slot) == max((old self).count_of(slot) - amount, 0)
   }
 
+  claim every slot in 0..@size() {
+    @count_of(slot) == 0 or @queues.arrival(slot) == (old @queues).arrival(slot)
+  }
+
+  claim every slot: Slot {
+    result.has(slot) == (0 < (old self).count_of(slot) <= amount)
+  }
+
+  claim (old self).is_ranked(result)
+
+  // It follows one link for each slot that it returns.
+  claim Queues.next.calls.size == result.size
+
   var ran_out = List<Slot>()
   loop {
+    invariant @is_valid() and @size() == old @size() and (old self).is_ranked(ran_out)
+    invariant Queues.next.calls.size == ran_out.size
+    invariant every slot in ran_out { 0 < (old self).count_of(slot) <= amount }
+    invariant every slot: Slot {
+      if ran_out.has(slot) { @count_of(slot) == 0 } else { @keeps(slot, old self) }
+    }
+
+    invariant every gone in ran_out {
+      every slot in 0..@size() { not 0 < @count_of(slot) <= (old self).count_of(gone) }
+    }
+
     lowest = @ladder.lowest()
     if lowest == ground or @ladder.count(lowest) > amount { break }
     @queues.move_all(lowest, ground, edit ran_out)
@@ -144,8 +166,8 @@ inline fn Counts.slide(edit self, slot: Slot, count: Int, neighbor: BucketId, be
       and below == neighbor
   }
 
-  tested claim @is_valid() and @size() == old @size() and @is_last_at(slot, count)
-  tested claim every other in 0..@size() { other == slot or @keeps(other, old self) }
+  claim @is_valid() and @size() == old @size() and @is_last_at(slot, count)
+  claim every other in 0..@size() { other == slot or @keeps(other, old self) }
 
   bucket = @queues.queue_of(slot)
   proof is_alone_or_not(@queues, slot)
@@ -163,10 +185,8 @@ inline fn Counts.slide(edit self, slot: Slot, count: Int, neighbor: BucketId, be
 // Moves a slot to another open bucket, and closes its own if that's left empty.
 inline fn Counts.transfer(edit self, slot: Slot, to: BucketId) {
   proved require @is_valid() and slot < @size() and @ladder.is_open(to)
-  tested claim @is_valid()
-    and @size() == old @size()
-    and @is_last_at(slot, (old @ladder).count_of(to))
-  tested claim every other in 0..@size() { other == slot or @keeps(other, old self) }
+  claim @is_valid() and @size() == old @size() and @is_last_at(slot, (old @ladder).count_of(to))
+  claim every other in 0..@size() { other == slot or @keeps(other, old self) }
 
   bucket = @queues.queue_of(slot)
   @queues.move(slot, to)
@@ -193,6 +213,12 @@ pub spec fn Counts.count_of(self, slot: Int) -> Int { @ladder.count_of(@queues.h
 pub spec fn Counts.ranks_before(self, a: Int, b: Int) -> Bool {
   @count_of(a) < @count_of(b)
     or (@count_of(a) == @count_of(b) and @queues.arrival(a) < @queues.arrival(b))
+}
+
+pub spec fn Counts.is_ranked(self, slots: [Slot]) -> Bool {
+  every j in 0..slots.size {
+    every i in 0..j { @ranks_before(slots[i], slots[j]) }
+  }
 }
 
 // The slot has the count and the place in line that it had before.

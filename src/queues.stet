@@ -20,7 +20,7 @@ spec data History { now: Int, arrivals: List<Int> }
 pub type Queues { links: List<Link>, queues: List<Queue>, history: ProofOnly<History> }
 
 pub fn Queues.new() -> Queues {
-  tested claim result.is_valid() and result.slot_count() == 0 and result.queue_count() == 0
+  claim result.is_valid() and result.slot_count() == 0 and result.queue_count() == 0
 
   Queues { links: [], queues: [], history: proof_only(History { now: 0, arrivals: [] }) }
 }
@@ -58,9 +58,9 @@ pub fn Queues.next(self, slot: Slot) -> Slot {
 // Adds an empty queue, with the next number.
 pub fn Queues.add_queue(edit self) {
   proved require @is_valid()
-  tested claim @is_valid() and @queue_count() == old @queue_count() + 1
-  tested claim @slot_count() == old @slot_count()
-  tested claim every slot in 0..@slot_count() { @keeps(slot, old self, slot) }
+  claim @is_valid() and @queue_count() == old @queue_count() + 1
+  claim @slot_count() == old @slot_count()
+  claim every slot in 0..@slot_count() { @keeps(slot, old self, slot) }
 
   @queues.push(Queue {})
 }
@@ -68,9 +68,9 @@ pub fn Queues.add_queue(edit self) {
 // Adds a slot with the next number, at the back of a queue.
 pub fn Queues.push(edit self, queue: QueueId) {
   proved require @is_valid() and queue < @queue_count() and @slot_count() < no_slot
-  tested claim @is_valid() and @queue_count() == old @queue_count()
-  tested claim @slot_count() == old @slot_count() + 1 and @is_last_in(old @slot_count(), queue)
-  tested claim every slot in 0..old @slot_count() { @keeps(slot, old self, slot) }
+  claim @is_valid() and @queue_count() == old @queue_count()
+  claim @slot_count() == old @slot_count() + 1 and @is_last_in(old @slot_count(), queue)
+  claim every slot in 0..old @slot_count() { @keeps(slot, old self, slot) }
 
   slot = Slot(@links.size)
   @links.push(Link { queue, previous: no_slot, next: no_slot })
@@ -81,9 +81,9 @@ pub fn Queues.push(edit self, queue: QueueId) {
 // Moves a slot to the back of a queue.
 pub fn Queues.move(edit self, slot: Slot, queue: QueueId) {
   proved require @is_valid() and slot < @slot_count() and queue < @queue_count()
-  tested claim @is_valid() and @queue_count() == old @queue_count()
-  tested claim @slot_count() == old @slot_count() and @is_last_in(slot, queue)
-  tested claim every other in 0..@slot_count() { other == slot or @keeps(other, old self, other) }
+  claim @is_valid() and @queue_count() == old @queue_count()
+  claim @slot_count() == old @slot_count() and @is_last_in(slot, queue)
+  claim every other in 0..@slot_count() { other == slot or @keeps(other, old self, other) }
 
   @unlink(slot)
   @link_last(slot, queue)
@@ -92,21 +92,15 @@ pub fn Queues.move(edit self, slot: Slot, queue: QueueId) {
 // Moves a whole queue to the back of another, and adds its slots to `moved`, in order.
 pub fn Queues.move_all(edit self, from: QueueId, to: QueueId, edit moved: List<Slot>) {
   proved require @is_valid() and not @is_empty(from) and to < @queue_count() and to != from
-  tested claim @is_valid() and @queue_count() == old @queue_count()
-  tested claim @slot_count() == old @slot_count()
-  tested claim every slot in 0..@slot_count() {
+  claim @is_valid() and @queue_count() == old @queue_count() and @slot_count() == old @slot_count()
+  claim (old self).is_appended(from, old moved, moved)
+  claim every slot in 0..@slot_count() {
     if (old self).home(slot) == from { @home(slot) == to } else { @keeps(slot, old self, slot) }
   }
 
   Queue { first, last, size } = @queues[from]
   moved.reserve(size)
-  var slot = first
-  while slot != no_slot {
-    moved.push(slot)
-    @links[slot].queue = to
-    slot = @next(slot)
-  }
-
+  @relabel(from, to, edit moved)
   @queues[from] = Queue {}
   edit line = @queues[to]
   if line.last == no_slot { line.first = first } else { @links[line.last].next = first }
@@ -116,54 +110,131 @@ pub fn Queues.move_all(edit self, from: QueueId, to: QueueId, edit moved: List<S
   @history = proof_only((old self).history_after_moving(from))
 }
 
+// Marks a queue's slots as another's without relinking them, and adds them to `moved`.
+fn Queues.relabel(edit self, from: QueueId, to: QueueId, edit moved: List<Slot>) {
+  proved require @is_valid() and from < @queue_count() and to != from
+  claim identical(self, Queues { ..old self, links: @links }) and @links.size == old @links.size
+  claim (old self).is_appended(from, old moved, moved)
+  claim every slot, link in old @links {
+    @links[slot] == Link { ..link, queue: if link.queue == from { to } else { link.queue } }
+  }
+
+  claim keeps_sizes(@links, old @links, from, to) and number_in(@links, from) == 0
+
+  // It visits one link for each slot that it moves.
+  claim Queues.next.calls.size == moved.size - old moved.size
+
+  var slot = @first(from)
+  while slot != no_slot {
+    invariant slot == no_slot or (old self).home(slot) == from
+    invariant (old self).is_appended_up_to(from, slot, old moved, moved)
+    invariant every other, link in old @links {
+      @links[other] == Link {
+        ..link,
+        queue: if (old self).is_ahead(other, slot, from) { to } else { link.queue },
+      }
+    }
+
+    invariant keeps_sizes(@links, old @links, from, to)
+    invariant Queues.next.calls.size == moved.size - old moved.size
+
+    moved.push(slot)
+    @links[slot].queue = to
+    slot = @next(slot)
+  }
+}
+
 // Removes all the slots in a queue. The others close up, as a Map's entries do after `retain`, and
 // keep their places in line.
 pub fn Queues.remove_all(edit self, queue: QueueId) {
   proved require @is_valid() and queue < @queue_count()
-  tested claim @is_valid()
-    and @queue_count() == old @queue_count()
-    and @has_removed(queue, old self)
+  claim @is_valid() and @queue_count() == old @queue_count() and @has_removed(queue, old self)
 
-  var new_slots = List.filled(@links.size, no_slot), kept = 0
+  spec kept = @slots_outside(queue, @slot_count())
+  @history = proof_only(History { ..@history, arrivals: kept.map(slot => @arrival(slot)) })
+  new_slots = close_up(edit @links, queue)
+  @queues[queue] = Queue {}
+  @renumber(new_slots)
+}
+
+// Drops a queue's links, and returns where each of the others has gone.
+fn close_up(edit links: List<Link>, queue: QueueId) -> List<Slot> {
+  proved require links.size <= no_slot
+
+  spec survivors = slots_outside(old links, queue, old links.size)
+  claim result.size == old links.size and links.size == survivors.size
+  claim every slot, new_slot in result { new_slot == number_outside(old links, queue, slot) }
+  claim every slot, was in survivors { links[slot] == (old links)[was] }
+  claim every other: QueueId {
+    other == queue or number_in(links, other) == number_in(old links, other)
+  }
+
+  var new_slots = List.filled(links.size, no_slot), kept = 0
   for slot in 0..new_slots.size {
+    invariant kept == number_outside(old links, queue, slot)
+    invariant every done in 0..slot { new_slots[done] == number_outside(old links, queue, done) }
+    invariant every rest in slot..links.size { links[rest] == (old links)[rest] }
+    invariant every now, was in slots_outside(old links, queue, slot) {
+      links[now] == (old links)[was]
+    }
+
+    invariant every other: QueueId {
+      other == queue or number_in(links[..kept], other) == number_in((old links)[..slot], other)
+    }
+
     // Every link is copied, since a branch on whether it stays would be hard to predict.
-    link = @links[slot]
+    link = links[slot]
     new_slots[slot] = Slot(kept)
-    @links[kept] = link
+    links[kept] = link
     kept += Int(link.queue != queue)
   }
 
-  @links.truncate(kept)
-  @queues[queue] = Queue {}
-  for edit link in @links {
-    link.previous = renumbered(link.previous, new_slots)
-    link.next = renumbered(link.next, new_slots)
+  links.truncate(kept)
+  new_slots
+}
+
+fn Queues.renumber(edit self, new_slots: [Slot]) {
+  proved require every link in @links {
+    is_covered(link.previous, new_slots) and is_covered(link.next, new_slots)
   }
 
-  for edit other in @queues {
-    other.first = renumbered(other.first, new_slots)
-    other.last = renumbered(other.last, new_slots)
+  proved require every line in @queues {
+    is_covered(line.first, new_slots) and is_covered(line.last, new_slots)
   }
 
-  @history = proof_only(
-    History {
-      ..@history,
-      arrivals: (old self).slots_outside(queue).map(slot => (old self).arrival(slot)),
-    }
-  )
+  claim @slot_count() == old @slot_count() and @queue_count() == old @queue_count()
+  claim identical(@history, old @history)
+  claim every slot, link in old @links { @links[slot] == link.renumbered(new_slots) }
+  claim every queue, line in old @queues { @queues[queue] == line.renumbered(new_slots) }
+  claim every queue: QueueId { number_in(@links, queue) == number_in(old @links, queue) }
+
+  for edit link in @links { link = link.renumbered(new_slots) }
+  for edit line in @queues { line = line.renumbered(new_slots) }
+}
+
+fn Link.renumbered(self, new_slots: [Slot]) -> Link {
+  proved require is_covered(@previous, new_slots) and is_covered(@next, new_slots)
+
+  Link { ..self, previous: renumbered(@previous, new_slots), next: renumbered(@next, new_slots) }
+}
+
+fn Queue.renumbered(self, new_slots: [Slot]) -> Queue {
+  proved require is_covered(@first, new_slots) and is_covered(@last, new_slots)
+
+  Queue { ..self, first: renumbered(@first, new_slots), last: renumbered(@last, new_slots) }
 }
 
 fn renumbered(slot: Slot, new_slots: [Slot]) -> Slot {
+  proved require is_covered(slot, new_slots)
+
   if slot == no_slot { no_slot } else { new_slots[slot] }
 }
 
 fn Queues.link_last(edit self, slot: Slot, queue: QueueId) {
   proved require @is_valid_without(slot) and slot < @slot_count() and queue < @queue_count()
-  tested claim @is_valid()
-    and @queue_count() == old @queue_count()
-    and @slot_count() == old @slot_count()
-  tested claim @is_last_in(slot, queue)
-  tested claim every other in 0..@slot_count() { other == slot or @keeps(other, old self, other) }
+  claim @is_valid() and @queue_count() == old @queue_count() and @slot_count() == old @slot_count()
+  claim @is_last_in(slot, queue)
+  claim every other in 0..@slot_count() { other == slot or @keeps(other, old self, other) }
 
   edit line = @queues[queue]
   previous = line.last
@@ -176,9 +247,9 @@ fn Queues.link_last(edit self, slot: Slot, queue: QueueId) {
 
 fn Queues.unlink(edit self, slot: Slot) {
   proved require @is_valid() and slot < @slot_count()
-  tested claim @is_valid_without(slot)
-  tested claim @queue_count() == old @queue_count() and @slot_count() == old @slot_count()
-  tested claim every other in 0..@slot_count() { @keeps(other, old self, other) }
+  claim @is_valid_without(slot)
+  claim @queue_count() == old @queue_count() and @slot_count() == old @slot_count()
+  claim every other in 0..@slot_count() { @keeps(other, old self, other) }
 
   // Whether a slot is at an end is hard to predict, so each `if` only chooses a value, which takes
   // no branch. A write that has no neighbor to go to goes to the slot itself, and changes nothing.
@@ -218,12 +289,79 @@ pub spec fn Queues.is_last_in(self, slot: Int, queue: Int) -> Bool {
   }
 }
 
-pub spec fn Queues.slots_outside(self, queue: Int) -> [Int] {
-  range_list(0, @slot_count()).filter(slot => @home(slot) != queue)
+// The slot is in the queue, and ahead of `end`, which may be no_slot.
+spec fn Queues.is_ahead(self, slot: Int, end: Int, queue: Int) -> Bool {
+  @home(slot) == queue and (end == no_slot or @arrival(slot) < @arrival(end))
+}
+
+// `after` is `before`, and then the queue's slots in order.
+pub spec fn Queues.is_appended(self, queue: Int, before: [Slot], after: [Slot]) -> Bool {
+  @is_appended_up_to(queue, no_slot, before, after)
+}
+
+spec fn Queues.is_appended_up_to(
+  self,
+  queue: Int,
+  end: Int,
+  before: [Slot],
+  after: [Slot],
+) -> Bool {
+  before.size <= after.size
+    and (every i, slot in before { after[i] == slot })
+    and (every slot: Slot {
+      after.has(slot) == (before.has(slot) or @is_ahead(slot, end, queue))
+    })
+    and every j in before.size..after.size {
+      @is_ahead(after[j], end, queue)
+        and every i in before.size..j { @arrival(after[i]) < @arrival(after[j]) }
+    }
+}
+
+// The two queues have as many links between them as before, and so has each of the others.
+spec fn keeps_sizes(links: [Link], before: [Link], a: Int, b: Int) -> Bool {
+  number_in(links, a) + number_in(links, b) == number_in(before, a) + number_in(before, b)
+    and every other: QueueId {
+      other == a or other == b or number_in(links, other) == number_in(before, other)
+    }
+}
+
+// The slots below `end` that aren't in a queue, in order.
+pub spec fn Queues.slots_outside(self, queue: Int, end: Int) -> [Int] {
+  slots_outside(@links, queue, end)
+}
+
+spec fn slots_outside(links: [Link], queue: Int, end: Int) -> [Int] {
+  claim result.size == number_outside(links, queue, end)
+  claim every at, slot in result {
+    0 <= slot < end <= links.size
+      and links[slot].queue != queue
+      and number_outside(links, queue, slot) == at
+  }
+
+  claim end > links.size or every slot in 0..end {
+    links[slot].queue == queue or result.get(number_outside(links, queue, slot)) == slot
+  }
+
+  last = links.get(end - 1) else return []
+  earlier = slots_outside(links, queue, end - 1)
+  if last.queue == queue { earlier } else { earlier + [end - 1] }
+}
+
+spec fn number_outside(links: [Link], queue: Int, end: Int) -> Int {
+  claim 0 <= result <= max(end, 0)
+
+  last = links.get(end - 1) else return 0
+  number_outside(links, queue, end - 1) + Int(last.queue != queue)
+}
+
+spec fn number_in(links: [Link], queue: Int) -> Int { links.count(link => link.queue == queue) }
+
+spec fn is_covered(slot: Slot, new_slots: [Slot]) -> Bool {
+  slot == no_slot or slot < new_slots.size
 }
 
 pub spec fn Queues.has_removed(self, queue: Int, before: Queues) -> Bool {
-  kept = before.slots_outside(queue)
+  kept = before.slots_outside(queue, before.slot_count())
   @slot_count() == kept.size and every slot, was in kept { @keeps(slot, before, was) }
 }
 
@@ -244,11 +382,12 @@ pub spec fn Queues.is_valid(self) -> Bool { @is_valid_without(no_slot) }
 // All is in order, except that one slot may be loose: no queue counts it, and nothing links to it.
 spec fn Queues.is_valid_without(self, loose: Int) -> Bool {
   @links.size <= no_slot
+    and @history.now >= 0
     and @history.arrivals.size == @links.size
     and (every slot in 0..@links.size { slot == loose or @is_linked(slot, loose) })
     and (every queue in 0..@queues.size { @has_true_ends(queue, loose) })
     and (every queue in 0..@queues.size {
-      @queues[queue].size + Int(@home(loose) == queue) == @links.count(link => link.queue == queue)
+      @queues[queue].size + Int(@home(loose) == queue) == number_in(@links, queue)
     })
     and every a in 0..@links.size {
       every b in 0..@links.size {
@@ -261,7 +400,7 @@ spec fn Queues.is_valid_without(self, loose: Int) -> Bool {
 spec fn Queues.is_linked(self, slot: Int, loose: Int) -> Bool {
   Link { queue, previous, next } = @links.get(slot) else return false
   Queue { first, last, .. } = @queues.get(queue) else return false
-  @arrival(slot) < @history.now
+  0 <= @arrival(slot) < @history.now
     and first != no_slot
     and @arrival(first) <= @arrival(slot)
     and last != no_slot
