@@ -117,7 +117,9 @@ test "keys that have left don't pile up, however they left" {
       else => expect tally.lower_all() == [key]
     }
 
-    expect tally.size() == 100 and tally.keys.size <= 220
+    // Up to 101 keys are counted at once.
+    expect tally.size() == 100
+    expect tally.keys.size <= 2 * 101 + 16 + tally.counts.queues.queue_count()
   }
 }
 
@@ -142,4 +144,22 @@ test "keys that have left don't make a growing tally double its memory" {
   }
 
   expect tally.laggards().list() == List.filled_by(1200, key => key).filter(key => key % 5 != 0)
+}
+
+test "a tiny tally that once had many buckets isn't swept all the time" {
+  var tally = Tally<Int>.new(), sweeps = 0
+  for key in 1..=200 {
+    for _ in 0..key { tally.increment(-key) }
+  }
+
+  expect tally.lower_all(200).size == 200
+  for key in 0..1000 {
+    held = tally.keys.size
+    tally.increment(key)
+    tally.decrement(key)
+    if tally.keys.size <= held { sweeps += 1 }
+  }
+
+  // Each sweep visits the 200 closed buckets, so it takes as many steps to pay for one.
+  expect 1 <= sweeps <= 5
 }
