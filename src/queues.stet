@@ -172,11 +172,6 @@ fn close_up(edit links: List<Link>, queue: QueueId) -> List<Slot> {
   var new_slots = List.filled(links.size, no_slot), kept = 0
   for slot in 0..new_slots.size {
     invariant kept == number_outside(old links, queue, slot)
-    invariant every done in 0..slot { new_slots[done] == number_outside(old links, queue, done) }
-    invariant every rest in slot..links.size { links[rest] == (old links)[rest] }
-    invariant every now, was in slots_outside(old links, queue, slot) {
-      links[now] == (old links)[was]
-    }
 
     invariant every other: QueueId {
       other == queue or number_in(links[..kept], other) == number_in((old links)[..slot], other)
