@@ -145,6 +145,8 @@ pub fn Counts.lower_all(edit self, amount: Int) -> List<Slot> {
       every slot in 0..@size() { not 0 < @count_of(slot) <= (old self).count_of(gone) }
     }
 
+    decreases @active_size()
+
     lowest = @ladder.lowest()
     if lowest == ground or @ladder.count(lowest) > amount { break }
     @queues.move_all(lowest, ground, edit ran_out)

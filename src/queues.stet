@@ -137,6 +137,7 @@ fn Queues.relabel(edit self, from: QueueId, to: QueueId, edit moved: List<Slot>)
 
     invariant keeps_sizes(@links, old @links, from, to)
     invariant Queues.next.calls.size == moved.size - old moved.size
+    decreases number_in(@links, from)
 
     moved.push(slot)
     @links[slot].queue = to
@@ -172,7 +173,6 @@ fn close_up(edit links: List<Link>, queue: QueueId) -> List<Slot> {
   var new_slots = List.filled(links.size, no_slot), kept = 0
   for slot in 0..new_slots.size {
     invariant kept == number_outside(old links, queue, slot)
-
     invariant every other: QueueId {
       other == queue or number_in(links[..kept], other) == number_in((old links)[..slot], other)
     }
