@@ -7,6 +7,9 @@
   nothing and returns none. It isn't a failure, since `lower_all` may have dropped the key.
 - **Must finding a given count take constant time?** The spec asks that only of steps and extremes.
   So `keys_at` walks the buckets, and steps don't pay to keep an index of counts.
+- **May a step visit every key, if that's rare?** "Constant expected time" is taken to be amortized,
+  as a Map's is. So a step up for a new key sometimes sweeps out the keys at zero. Lowering
+  never does.
 
 ## Rules that must always hold
 1. A step changes that key's count by exactly one, and nobody else's.
@@ -20,5 +23,5 @@
 ## Other rules
 - Lowering all counts isn't a step, so it doesn't change the order of tied keys. A key that steps
   to their count afterward goes behind them.
-- A key that reaches zero is forgotten. If it comes back, it starts at one, at the end of the line.
+- A key at zero is in no answer. If it comes back, it starts at one, at the end of the line.
 - Nobody is at a count of zero or below, so `keys_at` and `size_at` find no keys there.

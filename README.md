@@ -28,7 +28,7 @@ demo/main.stet is a longer example. Build it with `stet build demo/main.stet -o 
 
 ## Calls
 A key can be anything that a Map can have as its key, if it can be copied and borrows nothing. A
-tally holds only the keys whose count is above zero.
+tally shows only the keys whose count is above zero.
 
 | Call | What it does | Time |
 |-|-|-|
@@ -48,9 +48,23 @@ tally holds only the keys whose count is above zero.
   for one key, and `list()` for a copy of the keys that you can hold while you change the tally.
 - Passing a Str for a Text key copies it for the call. Passing a Text doesn't.
 - The times are expected and amortized, as a Map's are. A tally keeps its memory when keys leave.
+- A key that reaches zero isn't freed at once. Now and then, a step up for a new key sweeps such
+  keys out, and takes about as long as when a Map grows. So a tally may hold about twice as many
+  keys as it has ever counted at once.
 
-bench/main.stet times ten million random steps. A step and a read of both extremes took about 20 ns
-among a thousand keys, and 200 to 300 ns among ten million. That's about twice a step in a plain Map.
+## Speed
+bench/server/main.stet opens and closes twenty million connections. It reads the extremes and the
+first leader after every step, and now and then reads the buckets and lowers every count. These are
+its times for each step, on a shared machine where they drift by a quarter.
+
+| Server | Text keys | Int keys |
+|-|-|-|
+| A million clients, and two million connections open | 280 ns | 150 ns |
+| A thousand clients, and five thousand connections open | 40 ns | 30 ns |
+
+On the large server, about three quarters of that goes to waiting for memory, as the caller fetches
+its key and the Map finds it. bench/main.stet times other sizes beside a plain Map, and keys that
+never come back. Build either with `stet build FILE -o tmp/bench`.
 
 ## What's proved
 - A step changes its key's count by exactly one, but never below zero, and `remove` makes it zero.
@@ -61,14 +75,15 @@ among a thousand keys, and 200 to 300 ns among ten million. That's about twice a
   keys at their count, once each, and `size_at` gives their number.
 - A key that steps goes behind all those that it then ties with, and keys are listed in that order.
 - `lower_all` returns exactly the keys that ran out, once each and in order. It lowers the rest by
-  the amount, and keeps their order. It looks at the lowest key once for each that it returns, and
-  once more.
+  the amount, and keeps their order. Its walk follows one link for each key that it returns.
+- `size` is the number of keys whose count is above zero.
 - The code for the buckets and links never indexes out of range, and no count overflows unnoticed.
 
 The proofs are checked for Int or Text keys, and the buckets and links don't depend on the key's type.
 
-**Only tested:** the times above, `size` and `is_empty`. The tests also compare every call with a
-plain list, on all short runs and on long random ones.
+**Only tested:** the times above, the limit on keys that are held at zero, and `is_empty`. The tests
+also compare every call with a plain list, on all short runs and on long random ones, and compare a
+server's load with a plain Map.
 
 **Checked at run time:** the positions that tie keys to their links. A negative `amount` panics, and
 so would about 2^63 steps up. A tally has room for 2^32 - 1 keys, as a Map does.
