@@ -10,6 +10,10 @@ pub module
 import ./src/counts { Counts }
 import ./src/ladder { BucketId, ground }
 import ./src/queues { Slot, no_slot }
+import ./src/work { visits }
+
+// Nothing but a step up may sweep, since a sweep visits every key.
+claim never uses Counts.sweep except [Tally.increment]
 
 // How far to lower every count.
 pub type Amount = Int where it >= 0
@@ -97,6 +101,9 @@ pub fn Tally.lower_all(edit self, amount: Amount = 1) -> List<K> {
   claim (old self).is_ranked(result)
   claim every key: K { @count(key) == max((old self).count(key) - amount, 0) }
   claim every key: K { @count(key) == 0 or @arrival(key) == (old self).arrival(key) }
+
+  // Its work depends only on how many keys it returns.
+  claim visits() <= 4 * result.size + 4
 
   @counts.lower_all(amount).map(slot => copy @keys.key_at(slot))
 }

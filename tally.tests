@@ -91,6 +91,13 @@ test "lowering by the largest amount, again and again, doesn't overflow" {
   }
 }
 
+test "lowering never sweeps, however many keys run out" {
+  var tally = Tally<Int>.new()
+  for key in 0..1000 { tally.increment(key) }
+  tally.increment(0)
+  expect tally.lower_all().size == 999 and tally.keys.size == 1000
+}
+
 test "a steady turnover of keys needs no more buckets" {
   var tally = Tally<Int>.new()
   for key in 0..1000 {

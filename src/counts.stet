@@ -6,6 +6,7 @@ must only panic explicitly
 
 import ./ladder { BucketId, Ladder, ground, too_many_steps }
 import ./queues { Queues, Slot, is_alone_or_not, no_slot, size_is_zero_if_empty }
+import ./work { visits }
 
 // This many idle slots never call for a sweep, so that a tiny tally isn't swept all the time.
 const spare_slots = 16
@@ -129,13 +130,13 @@ pub fn Counts.lower_all(edit self, amount: Int) -> List<Slot> {
 
   claim (old self).is_ranked(result)
 
-  // It follows one link for each slot that it returns.
-  claim Queues.next.calls.size == result.size
+  // It follows one link for each slot that it returns, and looks at each of their buckets.
+  claim Queues.next.calls.size == result.size and visits() <= 4 * result.size + 4
 
   var ran_out = List<Slot>()
   loop {
     invariant @is_valid() and @size() == old @size() and (old self).is_ranked(ran_out)
-    invariant Queues.next.calls.size == ran_out.size
+    invariant Queues.next.calls.size == ran_out.size and visits() <= 4 * ran_out.size
     invariant every slot in ran_out { 0 < (old self).count_of(slot) <= amount }
     invariant every slot: Slot {
       if ran_out.has(slot) { @count_of(slot) == 0 } else { @keeps(slot, old self) }

@@ -1,0 +1,16 @@
+// Measures a call's work, for the claims that limit it.
+
+import ./ladder { Ladder }
+import ./queues { Queues }
+
+// How often the call has looked at a bucket or at a key's link. Outside their own modules, these
+// calls are the only way to do that, so a walk over the buckets or along a line has to make them.
+pub spec fn visits() -> Int {
+  Ladder.count.calls.size
+    + Ladder.higher.calls.size
+    + Ladder.lower.calls.size
+    + Queues.first.calls.size
+    + Queues.size.calls.size
+    + Queues.queue_of.calls.size
+    + Queues.next.calls.size
+}
