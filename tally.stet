@@ -9,11 +9,13 @@ pub module
 
 import ./src/counts { Counts }
 import ./src/ladder { BucketId, ground }
-import ./src/queues { Slot, no_slot }
+import ./src/queues { Queues, Slot, no_slot }
 import ./src/work { visits }
 
-// Nothing but a step up may sweep, since a sweep visits every key.
+// A sweep looks at every key, and `visits` doesn't count that. So nothing but a step up may sweep,
+// and nothing but a sweep may look in that way.
 claim never uses Counts.sweep except [Tally.increment]
+claim never uses Queues.is_outside except [Tally.sweep]
 
 // How far to lower every count.
 pub type Amount = Int where it >= 0
@@ -36,6 +38,7 @@ pub fn Tally.new() -> Tally<K> {
 // Returns the number of keys whose count is above zero.
 pub fn Tally.size(self) -> Size {
   claim result == @keys.entry_list().count(entry => @count(entry.key) > 0)
+  claim visits() <= 1
 
   prove every slot, entry in @keys.entry_list() {
     (@counts.queues.home(slot) != ground) == (@count(entry.key) > 0)
@@ -49,6 +52,7 @@ pub fn Tally.is_empty(self) -> Bool { @size() == 0 }
 // Returns a key's count, which is zero if it isn't in the tally.
 pub fn Tally.count(self, key: K) -> Int {
   claim result >= 0 and (result == 0 or @keys.has(key))
+  claim visits() <= 2
 
   position = @keys.position(key) else return 0
   @counts.count(Slot(position))
@@ -59,6 +63,7 @@ pub fn Tally.increment(edit self, key: K) -> ignorable Int {
   claim result == (old self).count(key) + 1 and @count(key) == result
   claim every other: K { other == key or @keeps(other, old self) }
   claim @is_last_of_its_ties(key)
+  claim visits() <= 10
 
   // Idle keys mustn't keep a new one out of a Map that's full.
   if @keys.size == no_slot and @size() < no_slot { @sweep() }
@@ -78,6 +83,7 @@ pub fn Tally.decrement(edit self, key: K) -> ignorable Int? {
   claim if (old self).count(key) > 0 { result == @count(key) } else { result is none }
   claim every other: K { other == key or @keeps(other, old self) }
   claim @count(key) == 0 or @is_last_of_its_ties(key)
+  claim visits() <= 10
 
   @counts.step_down(try @active_slot(key))
 }
@@ -87,6 +93,7 @@ pub fn Tally.remove(edit self, key: K) -> ignorable Int? {
   claim @count(key) == 0
   claim if (old self).count(key) > 0 { result == (old self).count(key) } else { result is none }
   claim every other: K { other == key or @keeps(other, old self) }
+  claim visits() <= 10
 
   slot = try @active_slot(key)
   count = @counts.count(slot)
@@ -112,6 +119,7 @@ pub fn Tally.lower_all(edit self, amount: Amount = 1) -> List<K> {
 pub fn Tally.highest(self) -> Int? {
   claim every key: K { @count(key) <= (result else 0) }
   claim if result is some(count) { count > 0 and @is_in_use(count) }
+  claim visits() <= 1
 
   @count_in(@counts.ladder.highest())
 }
@@ -123,6 +131,7 @@ pub fn Tally.lowest(self) -> Int? {
   }
 
   claim if result is some(count) { count > 0 and @is_in_use(count) }
+  claim visits() <= 1
 
   @count_in(@counts.ladder.lowest())
 }
@@ -132,6 +141,8 @@ pub fn Tally.leaders(self) -> Keys<K> {
   claim identical(result.tally, self) and every key: K {
     result.has_left(key) == (@count(key) > 0 and every other: K { @count(other) <= @count(key) })
   }
+
+  claim visits() <= 1
 
   proof count_is_in_use(self, @counts.ladder.highest())
   @keys_in(@counts.ladder.highest())
@@ -144,6 +155,8 @@ pub fn Tally.laggards(self) -> Keys<K> {
       == (@count(key) > 0 and every other: K { not 0 < @count(other) < @count(key) })
   }
 
+  claim visits() <= 1
+
   proof count_is_in_use(self, @counts.ladder.lowest())
   @keys_in(@counts.ladder.lowest())
 }
@@ -152,6 +165,7 @@ pub fn Tally.laggards(self) -> Keys<K> {
 // buckets from the nearer extreme.
 pub fn Tally.keys_at(self, count: Int) -> Keys<K> {
   claim result.lists(self, count)
+  claim visits() <= 2 * @distance_to_extreme(count) + 10
 
   @keys_in(@counts.ladder.find(count))
 }
@@ -160,6 +174,7 @@ pub fn Tally.keys_at(self, count: Int) -> Keys<K> {
 // doesn't visit them.
 pub fn Tally.size_at(self, count: Int) -> Size {
   claim result == @number_at(count)
+  claim visits() <= 2 * @distance_to_extreme(count) + 10
 
   bucket = @counts.ladder.find(count)
   if bucket == ground { return 0 }
@@ -170,6 +185,7 @@ pub fn Tally.size_at(self, count: Int) -> Size {
 // Returns a bucket for each count in use, from the lowest up.
 pub fn Tally.ascending(self) -> Buckets<K> {
   claim result.walks(self, true) and result.latest_count() == 0
+  claim visits() == 0
 
   Buckets { tally: self, is_ascending: true }
 }
@@ -177,6 +193,7 @@ pub fn Tally.ascending(self) -> Buckets<K> {
 // Returns a bucket for each count in use, from the highest down.
 pub fn Tally.descending(self) -> Buckets<K> {
   claim result.walks(self, false) and result.latest_count() == 0
+  claim visits() == 0
 
   Buckets { tally: self, is_ascending: false }
 }
@@ -191,24 +208,35 @@ fn Tally.active_slot(self, key: K) -> Slot? {
 fn Tally.sweep(edit self) {
   claim every key: K { @keeps(key, old self) }
 
+  drop_idle_keys(edit @keys, @counts)
+  @counts.sweep()
+}
+
+// The other keys close up, just as their slots will.
+fn drop_idle_keys<K: Key + Copy + Owned>(edit keys: Map<K, ()>, counts: Counts) {
+  proved require keys.size == counts.size()
+
+  spec active = counts.queues.slots_outside(ground, counts.size())
+  claim keys.size == active.size
+  claim every now, was in active { keys.key_at(now) == (old keys).key_at(was) }
+
   // `retain` visits the keys in order, so counting its calls gives each key's slot.
-  spec var kept = @keys.entry_list()[..0]
+  spec var kept = keys.entry_list()[..0]
   var slot = 0
-  @keys.retain((_key, _) => {
-    spec survivors = @counts.queues.slots_outside(ground, slot)
+  keys.retain((_key, _) => {
+    spec survivors = counts.queues.slots_outside(ground, slot)
 
     invariant kept.size == survivors.size
-    invariant every now, was in survivors { kept[now].key == (old @keys).key_at(was) }
+    invariant every now, was in survivors { kept[now].key == (old keys).key_at(was) }
 
-    stays = not @counts.is_idle(Slot(slot))
+    stays = counts.queues.is_outside(Slot(slot), ground)
     spec kept = if stays { kept + [MapEntry { key: _key, value: () }] } else { kept }
     slot += 1
     stays
   })
 
-  prove @keys.size == kept.size
-  prove every now in 0..kept.size { @keys.key_at(now) == kept[now].key }
-  @counts.sweep()
+  prove keys.size == kept.size
+  prove every now in 0..kept.size { keys.key_at(now) == kept[now].key }
 }
 
 fn Tally.keys_in(self, bucket: BucketId) -> Keys<K> {
@@ -244,6 +272,8 @@ pub Keys<K> is Iterator {
       every key: K { not (old self).has_left(key) and not @has_left(key) }
     }
 
+    claim visits() <= 1
+
     if @slot == no_slot { return none }
     slot = @slot
     @slot = @tally.counts.queues.next(slot)
@@ -255,10 +285,12 @@ pub Keys<K> is Iterator {
 pub fn Keys.list(take self) -> List<K> {
   claim every key: K { result.has(key) == (old self).has_left(key) }
   claim (old @tally).is_ranked(result)
+  claim visits() <= result.size + 1
 
   var keys = List<K>()
   while @next() is some(key) {
     invariant identical(@tally, old @tally) and @tally.is_ranked(keys)
+    invariant visits() <= keys.size
     invariant every other: K {
       (old self).has_left(other) == (keys.has(other) or @has_left(other))
     }
@@ -317,6 +349,8 @@ pub Buckets<K> is Iterator {
       }
     }
 
+    claim visits() <= 4
+
     Counts { ladder, queues, .. } = @tally.counts
     bucket = if @is_ascending { ladder.higher(@latest) } else { ladder.lower(@latest) }
     if bucket == ground { return none }
@@ -371,6 +405,11 @@ pub spec fn Tally.is_in_use(self, count: Int) -> Bool {
 
 pub spec fn Tally.number_at(self, count: Int) -> Int {
   @keys.entry_list().count(entry => count > 0 and @count(entry.key) == count)
+}
+
+// How far a count is from the nearer extreme, or zero if it isn't between them.
+pub spec fn Tally.distance_to_extreme(self, count: Int) -> Int {
+  max(min(count - (@lowest() else 0), (@highest() else 0) - count), 0)
 }
 
 // The iterator has yet to yield this key.

@@ -5,6 +5,8 @@
 
 must only panic explicitly
 
+import ./work { visits }
+
 pub type BucketId = u32
 
 // The bucket that stands for a count of zero. It's always open and joins the two ends of the ring,
@@ -59,6 +61,9 @@ pub fn Ladder.find(self, count: Int) -> BucketId {
     if @is_open(bucket) and @count_of(bucket) == count { result == bucket }
   }
 
+  spec distance = min(count - @count_of(@lowest()), @count_of(@highest()) - count)
+  claim visits() <= 2 * max(distance, 0) + 6
+
   lowest = @lowest()
   highest = @highest()
   if not @count(lowest) <= count <= @count(highest) { return ground }
@@ -67,6 +72,7 @@ pub fn Ladder.find(self, count: Int) -> BucketId {
   if count - @count(lowest) <= @count(highest) - count {
     while @count(bucket) < count {
       invariant @is_open(bucket) and (bucket == lowest or @count_of(@rungs[bucket].lower) < count)
+      invariant visits() <= 2 * (min(@count_of(bucket), count) - @count_of(lowest)) + 4
       decreases @count_of(highest) - @count_of(bucket)
 
       bucket = @higher(bucket)
@@ -75,6 +81,7 @@ pub fn Ladder.find(self, count: Int) -> BucketId {
     bucket = highest
     while @count(bucket) > count {
       invariant @is_open(bucket) and (bucket == highest or @count_of(@rungs[bucket].higher) > count)
+      invariant visits() <= 2 * (@count_of(highest) - max(@count_of(bucket), count)) + 4
       decreases @count_of(bucket)
 
       bucket = @lower(bucket)

@@ -5,6 +5,7 @@ import ./queues { Queues }
 
 // How often the call has looked at a bucket or at a key's link. Outside their own modules, these
 // calls are the only way to do that, so a walk over the buckets or along a line has to make them.
+// A sweep has its own way, which tally.stet keeps other code from using.
 pub spec fn visits() -> Int {
   Ladder.count.calls.size
     + Ladder.higher.calls.size

@@ -14,7 +14,7 @@ const calls_in_trial = 50
 const floor = trials * calls_in_trial
 
 // Keys 1, 2, 3 and so on each have a bucket, two counts apart. A crowd is tied just below them.
-type Subject { tally: Tally<Int> }
+type Subject { tally: Tally<Int>, buckets: Int, crowd: Int }
 
 fn Subject.new(buckets: Int, crowd: Int) -> Subject {
   var tally = Tally<Int>.new()
@@ -26,15 +26,43 @@ fn Subject.new(buckets: Int, crowd: Int) -> Subject {
     for _ in 0..=floor { tally.increment(key) }
   }
 
-  Subject { tally }
+  Subject { tally, buckets, crowd }
 }
 
-type Call = lower_with_one_running_out
+// Lowering comes last, since it changes the counts that the others expect.
+type Call =
+  | step_up
+  | step_down
+  | step_in_the_crowd
+  | add_and_remove
+  | read_a_count
+  | read_the_extremes
+  | read_the_first_keys
+  | read_the_first_buckets
+  | find_near_an_extreme
+  | lower_with_one_running_out
 
 // Returns whether the answers were right, so that no call can be optimized away.
 fn Subject.make(edit self, call: Call) -> Bool {
+  middle = @buckets / 2  // Its bucket is the longest walk from either end.
+  (count, highest, lowest) = (floor + 2 * middle, floor + 2 * @buckets, floor + 1)
   edit tally = @tally
   match call {
+    // The key takes its bucket along and then joins its neighbor. Coming back, it opens a new one.
+    :step_up => [1, 2].all(rise => tally.increment(middle) == count + rise)
+      and [1, 0].all(rise => tally.decrement(middle) == count + rise)
+    :step_down => [1, 2].all(fall => tally.decrement(middle) == count - fall)
+      and [1, 0].all(fall => tally.increment(middle) == count - fall)
+    :step_in_the_crowd => tally.increment(-1) == lowest + 1 and tally.decrement(-1) == lowest
+    :add_and_remove => tally.increment(0) == 1 and tally.remove(0) == 1
+    :read_a_count => tally.count(middle) == count and tally.size() > @crowd and not tally.is_empty()
+    :read_the_extremes => tally.highest() == highest and tally.lowest() == lowest
+    :read_the_first_keys =>
+      tally.leaders().first() == @buckets and tally.laggards().first() == -@crowd
+    :read_the_first_buckets =>
+      tally.ascending().first()?.size == @crowd and tally.descending().first()?.count == highest
+    :find_near_an_extreme =>
+      tally.size_at(lowest) == @crowd and tally.keys_at(highest - 2).first() == @buckets - 1
     :lower_with_one_running_out => tally.increment(0) == 1 and tally.lower_all() == [0]
   }
 }
@@ -54,7 +82,7 @@ fn Subject.best_time(edit self, call: Call) -> Duration {
 }
 
 fn main() -> u8 {
-  var tiny = Subject.new(4, 2), large = Subject.new(3000, 20_000), passed = true
+  var tiny = Subject.new(6, 2), large = Subject.new(3000, 20_000), passed = true
   for call in Call.all {
     // The extra microsecond allows for a coarse clock.
     allowed = (tiny.best_time(call) + 1us) * most_slowdown
