@@ -47,7 +47,12 @@ pub fn Tally.size(self) -> Size {
   @counts.active_size()
 }
 
-pub fn Tally.is_empty(self) -> Bool { @size() == 0 }
+pub fn Tally.is_empty(self) -> Bool {
+  claim result == every key: K { @count(key) == 0 }
+  claim visits() <= 1
+
+  @size() == 0
+}
 
 // Returns a key's count, which is zero if it isn't in the tally.
 pub fn Tally.count(self, key: K) -> Int {
