@@ -70,11 +70,9 @@ pub fn Tally.increment(edit self, key: K) -> ignorable Int {
   claim @is_last_of_its_ties(key)
   claim visits() <= 10
 
-  // Idle keys mustn't keep a new one out of a Map that's full.
-  if @keys.size == no_slot and @size() < no_slot { @sweep() }
-
+  @make_room(key, no_slot)
   known = @keys.size
-  position = @keys.position_or_insert(key, ())
+  position = find_or_add(edit @keys, key, @counts)
   if position < known { return @counts.step_up(Slot(position)) }
   @counts.push()
   if @counts.needs_sweep() { @sweep() }
@@ -209,9 +207,28 @@ fn Tally.active_slot(self, key: K) -> Slot? {
   if @counts.is_idle(slot) { none } else { slot }
 }
 
+// Idle keys mustn't keep a new one out of a Map that's full. Only tests pass a smaller capacity
+// than a Map's.
+inline fn Tally.make_room(edit self, key: K, capacity: Size) {
+  claim every other: K { @keeps(other, old self) }
+  claim @keys.size != capacity or @keys.has(key) or @size() == capacity
+
+  if @keys.size == capacity and @size() < capacity and not @keys.has(key) { @sweep() }
+}
+
+// Returns a key's position, and adds it if it's new.
+inline fn find_or_add<K: Key + Copy + Owned>(edit keys: Map<K, ()>, key: K, counts: Counts) -> Int {
+  // The Map only overflows if every key in it is counted.
+  proved require counts.is_valid()
+  proved require keys.size < no_slot or keys.has(key) or counts.active_size() == no_slot
+
+  keys.position_or_insert(key, ())
+}
+
 // Forgets the keys whose count is zero.
 fn Tally.sweep(edit self) {
   claim every key: K { @keeps(key, old self) }
+  claim @size() == old @size() and @keys.size == @size()
 
   drop_idle_keys(edit @keys, @counts)
   @counts.sweep()

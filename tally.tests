@@ -153,6 +153,17 @@ test "keys that have left don't make a growing tally double its memory" {
   expect tally.laggards().list() == List.filled_by(1200, key => key).filter(key => key % 5 != 0)
 }
 
+test "a full Map makes room for a new key, and sweeps for no other" {
+  var tally = tally_of("ann bo cy di bo")
+  tally.decrement("ann")
+  tally.decrement("bo")
+  (key, capacity, held) = each(("ed", 4, 3), ("ed", 5, 4), ("ann", 4, 4), ("bo", 4, 4))
+  tally.make_room(key, capacity)
+  expect tally.keys.size == held and tally.laggards().list() == ["cy", "di", "bo"]
+  expect tally.increment(key) == if key == "bo" { 2 } else { 1 }
+  expect tally.keys.size <= capacity
+}
+
 test "a tiny tally that once had many buckets isn't swept all the time" {
   var tally = Tally<Int>.new(), sweeps = 0
   for key in 1..=200 {

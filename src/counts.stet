@@ -107,6 +107,7 @@ pub fn Counts.needs_sweep(self) -> Bool {
 pub fn Counts.sweep(edit self) {
   proved require @is_valid()
   claim @is_valid() and identical(@ladder, old @ladder) and @queues.has_removed(ground, old @queues)
+  claim @active_size() == old @active_size() and @size() == @active_size()
 
   @queues.remove_all(ground)
   @swept_size = @queues.slot_count()

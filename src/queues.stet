@@ -157,6 +157,7 @@ fn Queues.relabel(edit self, from: QueueId, to: QueueId, edit moved: List<Slot>)
 pub fn Queues.remove_all(edit self, queue: QueueId) {
   proved require @is_valid() and queue < @queue_count()
   claim @is_valid() and @queue_count() == old @queue_count() and @has_removed(queue, old self)
+  claim @size(queue) == 0 and @slot_count() == old @slot_count() - (old self).size(queue)
 
   spec kept = @slots_outside(queue, @slot_count())
   @history = proof_only(History { ..@history, arrivals: kept.map(slot => @arrival(slot)) })
