@@ -49,8 +49,8 @@ tally shows only the keys whose count is above zero.
 - Passing a Str for a Text key copies it for the call. Passing a Text doesn't.
 - The times are expected and amortized, as a Map's are. A tally keeps its memory when keys leave.
 - A key that reaches zero isn't freed at once. Now and then, a step up for a new key sweeps such
-  keys out, and takes about as long as when a Map grows. So a tally may hold about twice as many
-  keys as it has ever counted at once.
+  keys out, and takes about as long as when a Map grows. So a tally holds at most twice as many
+  keys as it has ever counted at once, plus 16.
 
 ## Speed
 bench/server/main.stet opens and closes twenty million connections. It reads the extremes and the

@@ -109,10 +109,11 @@ test "a steady turnover of keys needs no more buckets" {
   expect tally.size() == 2 and tally.counts.queues.queue_count() == 4
 }
 
-test "keys that have left don't pile up, however they left" {
+test "keys that have left don't pile up, however they left and however many buckets there are" {
   var tally = Tally<Int>.new()
+  spread = each(0, 1)
   for key in -100..0 {
-    for _ in 0..2000 { tally.increment(key) }
+    for _ in 0..2000 + spread * key { tally.increment(key) }
   }
 
   way = each(0..3)
@@ -125,8 +126,20 @@ test "keys that have left don't pile up, however they left" {
     }
 
     // Up to 101 keys are counted at once.
-    expect tally.size() == 100
-    expect tally.keys.size <= 2 * 101 + 16 + tally.counts.queues.queue_count()
+    expect tally.size() == 100 and tally.keys.size <= 2 * 101 + 16
+  }
+}
+
+test "a thousand different counts don't let more keys pile up" {
+  var tally = Tally<Int>.new()
+  for key in 1..=1000 {
+    for _ in 0..key { tally.increment(-key) }
+  }
+
+  for key in 0..20_000 {
+    tally.increment(key)
+    tally.decrement(key)
+    expect tally.keys.size <= 2 * 1001 + 16
   }
 }
 

@@ -89,18 +89,19 @@ pub fn Counts.reset(edit self, slot: Slot) {
   @transfer(slot, ground)
 }
 
-// A sweep visits every slot and every queue. To take constant time for each step, it waits until
-// there are more idle slots than queues, and most slots are idle or half are new since the last
-// one.
+// A sweep visits every slot, and every bucket whether it's open or closed. To take constant time
+// for each step, it waits until there are more idle slots than buckets, and most slots are idle or
+// half are new since the last one.
 pub fn Counts.needs_sweep(self) -> Bool {
   proved require @is_valid()
 
   size = @queues.slot_count()
-  surplus = @queues.size(ground) - @queues.queue_count() - spare_slots
-  if surplus > @active_size() { return true }
+  buckets = @queues.queue_count() - 1
+  surplus = @queues.size(ground) - spare_slots
+  if surplus > max(@active_size(), buckets) { return true }
 
   // Lists and Maps double their memory after a power of two, which a sweep may avoid.
-  size.is_power_of_two() and size >= 2 * @swept_size and surplus > size / 16
+  size.is_power_of_two() and size >= 2 * @swept_size and surplus - buckets > size / 16
 }
 
 // Removes the idle slots. The others close up, in the same order.
