@@ -29,8 +29,16 @@ pub type Tally<K: Key + Copy + Owned> {
 }
   claim @counts.is_valid() and @counts.size() == @keys.size
 
+  // Idle keys don't pile up, however many come and go.
+  claim every pub method {
+    every most: Int {
+      if (old self).is_sized_for(most) and @size() <= most { @is_sized_for(most) }
+    }
+  }
+
 pub fn Tally.new() -> Tally<K> {
   claim every key: K { result.count(key) == 0 }
+  claim every most: Size { result.is_sized_for(most) }
 
   Tally { keys: Map(), counts: Counts.new() }
 }
@@ -212,6 +220,7 @@ fn Tally.active_slot(self, key: K) -> Slot? {
 inline fn Tally.make_room(edit self, key: K, capacity: Size) {
   claim every other: K { @keeps(other, old self) }
   claim @keys.size != capacity or @keys.has(key) or @size() == capacity
+  claim @keys.size <= old @keys.size and identical(@counts.ladder, old @counts.ladder)
 
   if @keys.size == capacity and @size() < capacity and not @keys.has(key) { @sweep() }
 }
@@ -229,6 +238,7 @@ inline fn find_or_add<K: Key + Copy + Owned>(edit keys: Map<K, ()>, key: K, coun
 fn Tally.sweep(edit self) {
   claim every key: K { @keeps(key, old self) }
   claim @size() == old @size() and @keys.size == @size()
+  claim identical(@counts.ladder, old @counts.ladder)
 
   drop_idle_keys(edit @keys, @counts)
   @counts.sweep()
@@ -388,6 +398,11 @@ pub Buckets<K> is Iterator {
 }
 
 // The claims are written in these terms.
+
+// It holds no more than is allowed for a tally that has never counted over `most` keys at once.
+pub spec fn Tally.is_sized_for(self, most: Int) -> Bool {
+  @keys.size <= 2 * most + 16 and @counts.bucket_room() <= most
+}
 
 // When a key reached its count. It only means something beside the arrival of a tied key.
 pub spec fn Tally.arrival(self, key: K) -> Int {

@@ -5,7 +5,7 @@
 must only panic explicitly
 
 import ./ladder { BucketId, Ladder, ground, too_many_steps }
-import ./queues { Queues, Slot, is_alone_or_not, no_slot, size_is_zero_if_empty }
+import ./queues { Queues, Slot, is_alone_or_not, no_slot, queues_have_slots, size_is_zero_if_empty }
 import ./work { visits }
 
 // This many idle slots never call for a sweep, so that a tiny tally isn't swept all the time.
@@ -15,7 +15,7 @@ const spare_slots = 16
 pub type Counts { pub readonly ladder: Ladder, pub readonly queues: Queues, swept_size: Size = 0 }
 
 pub fn Counts.new() -> Counts {
-  claim result.is_valid() and result.size() == 0
+  claim result.is_valid() and result.size() == 0 and result.bucket_room() == 0
 
   var queues = Queues.new()
   queues.add_queue()  // This is the ground's.
@@ -47,10 +47,12 @@ pub inline fn Counts.push(edit self) {
   claim @is_valid() and @size() == old @size() + 1
   claim @is_last_at(old @size(), 1)
   claim every slot in 0..old @size() { @keeps(slot, old self) }
+  claim @bucket_room() <= max(old @bucket_room(), @active_size())
 
   lowest = @ladder.lowest()
   bucket = if @ladder.count(lowest) == 1 { lowest } else { @open_above(ground, 1) }
   @queues.push(bucket)
+  proof open_buckets_have_slots(self)
 }
 
 // Adds one to a slot's count, and returns the new count.
@@ -59,6 +61,7 @@ pub inline fn Counts.step_up(edit self, slot: Slot) -> Int {
   claim @is_valid() and @size() == old @size()
   claim result == (old self).count_of(slot) + 1 and @is_last_at(slot, result)
   claim every other in 0..@size() { other == slot or @keeps(other, old self) }
+  claim @bucket_room() <= max(old @bucket_room(), @active_size())
 
   bucket = @queues.queue_of(slot)
   count = @ladder.count(bucket).checked_add(1) else too_many_steps()
@@ -72,6 +75,7 @@ pub inline fn Counts.step_down(edit self, slot: Slot) -> Int {
   claim @is_valid() and @size() == old @size()
   claim result == (old self).count_of(slot) - 1 and @is_last_at(slot, result)
   claim every other in 0..@size() { other == slot or @keeps(other, old self) }
+  claim @bucket_room() <= max(old @bucket_room(), @active_size())
 
   bucket = @queues.queue_of(slot)
   count = @ladder.count(bucket) - 1
@@ -85,6 +89,7 @@ pub fn Counts.reset(edit self, slot: Slot) {
   proved require @is_valid() and slot < @size() and @count_of(slot) > 0
   claim @is_valid() and @size() == old @size() and @count_of(slot) == 0
   claim every other in 0..@size() { other == slot or @keeps(other, old self) }
+  claim @bucket_room() == old @bucket_room()
 
   @transfer(slot, ground)
 }
@@ -117,7 +122,7 @@ pub fn Counts.sweep(edit self) {
 // Lowers every count, but not below zero. Returns the slots that ran out, in order of rank.
 pub fn Counts.lower_all(edit self, amount: Int) -> List<Slot> {
   proved require @is_valid() and amount >= 0
-  claim @is_valid() and @size() == old @size()
+  claim @is_valid() and @size() == old @size() and @bucket_room() == old @bucket_room()
   claim every slot in 0..@size() {
     @count_of(slot) == max((old self).count_of(slot) - amount, 0)
   }
@@ -138,6 +143,7 @@ pub fn Counts.lower_all(edit self, amount: Int) -> List<Slot> {
   var ran_out = List<Slot>()
   loop {
     invariant @is_valid() and @size() == old @size() and (old self).is_ranked(ran_out)
+    invariant @bucket_room() == old @bucket_room()
     invariant Queues.next.calls.size == ran_out.size and visits() <= 4 * ran_out.size
     invariant every slot in ran_out { 0 < (old self).count_of(slot) <= amount }
     invariant every slot: Slot {
@@ -174,6 +180,7 @@ inline fn Counts.slide(edit self, slot: Slot, count: Int, neighbor: BucketId, be
 
   claim @is_valid() and @size() == old @size() and @is_last_at(slot, count)
   claim every other in 0..@size() { other == slot or @keeps(other, old self) }
+  claim @bucket_room() <= max(old @bucket_room(), @active_size())
 
   bucket = @queues.queue_of(slot)
   proof is_alone_or_not(@queues, slot)
@@ -185,6 +192,7 @@ inline fn Counts.slide(edit self, slot: Slot, count: Int, neighbor: BucketId, be
   } else {
     opened = @open_above(below, count)
     @queues.move(slot, opened)
+    proof open_buckets_have_slots(self)
   }
 }
 
@@ -193,6 +201,7 @@ inline fn Counts.transfer(edit self, slot: Slot, to: BucketId) {
   proved require @is_valid() and slot < @size() and @ladder.is_open(to)
   claim @is_valid() and @size() == old @size() and @is_last_at(slot, (old @ladder).count_of(to))
   claim every other in 0..@size() { other == slot or @keeps(other, old self) }
+  claim @bucket_room() == old @bucket_room()
 
   bucket = @queues.queue_of(slot)
   @queues.move(slot, to)
@@ -212,6 +221,9 @@ fn Counts.open_above(edit self, lower: BucketId, count: Int) -> BucketId {
 // The claims are written in these terms.
 
 pub spec fn Counts.size(self) -> Int { @queues.slot_count() }
+
+// The buckets that take up memory, whether they're open or closed, apart from the ground.
+pub spec fn Counts.bucket_room(self) -> Int { @ladder.capacity() - 1 }
 
 pub spec fn Counts.count_of(self, slot: Int) -> Int { @ladder.count_of(@queues.home(slot)) }
 
@@ -247,4 +259,12 @@ pub spec fn Counts.is_valid(self) -> Bool {
     and every bucket in 1..@ladder.capacity() {
       if @ladder.is_open(bucket) { not @queues.is_empty(bucket) }
     }
+}
+
+// The ladder only grows when every bucket is open, and then each has a slot of its own.
+proof fn open_buckets_have_slots(counts: Counts) {
+  require counts.is_valid()
+  claim if counts.ladder.is_all_open() { counts.bucket_room() <= counts.active_size() }
+
+  if counts.ladder.is_all_open() { queues_have_slots(counts.queues, counts.ladder.capacity()) }
 }

@@ -98,6 +98,7 @@ pub fn Ladder.open_above(edit self, lower: BucketId, count: Int) -> BucketId {
   claim @is_valid() and @is_open(result) and @count_of(result) == count
   claim not (old self).is_open(result) and @keeps_all_but(old self, result)
   claim @capacity() == max(old @capacity(), result + 1) and result <= old @capacity()
+  claim @capacity() == old @capacity() or @is_all_open()
 
   higher = @rungs[lower].higher
   rung = Rung { level: @level_for(count), lower, higher }
@@ -161,6 +162,8 @@ pub spec fn Ladder.capacity(self) -> Int { @rungs.size }
 pub spec fn Ladder.is_open(self, bucket: Int) -> Bool {
   0 <= bucket < @rungs.size and every other in @closed { other != bucket }
 }
+
+pub spec fn Ladder.is_all_open(self) -> Bool { @closed.is_empty() }
 
 pub spec fn Ladder.count_of(self, bucket: Int) -> Int {
   if 0 <= bucket < @rungs.size { @rungs[bucket].level - @rungs[ground].level } else { 0 }

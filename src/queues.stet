@@ -359,6 +359,11 @@ spec fn number_outside(links: [Link], queue: Int, end: Int) -> Int {
 
 spec fn number_in(links: [Link], queue: Int) -> Int { links.count(link => link.queue == queue) }
 
+// The number of slots in the queues before `end`.
+pub spec fn Queues.number_before(self, end: Int) -> Int { number_before(@links, end) }
+
+spec fn number_before(links: [Link], end: Int) -> Int { links.count(link => link.queue < end) }
+
 spec fn is_covered(slot: Slot, new_slots: [Slot]) -> Bool {
   slot == no_slot or slot < new_slots.size
 }
@@ -458,4 +463,20 @@ pub proof fn is_alone_or_not(queues: Queues, slot: Slot) {
   } else {
     any other in 0..queues.slot_count() { other != slot and queues.home(other) == queue }
   }
+}
+
+pub proof fn queues_have_slots(queues: Queues, end: Int) {
+  require queues.is_valid(), 1 <= end <= queues.queue_count()
+  require every queue in 1..end { not queues.is_empty(queue) }
+  claim queues.size(0) + end - 1 <= queues.number_before(end) <= queues.slot_count()
+
+  one_more_queue(queues.links, end - 1)
+  if end > 1 {
+    queues_have_slots(queues, end - 1)
+    size_is_zero_if_empty(queues, QueueId(end - 1))
+  }
+}
+
+proof fn one_more_queue(links: [Link], queue: Int) {
+  claim number_before(links, queue + 1) == number_before(links, queue) + number_in(links, queue)
 }
