@@ -29,6 +29,9 @@ pub type Tally<K: Key + Copy + Owned> {
 }
   claim @counts.is_valid() and @counts.size() == @keys.size
 
+  // A call adds one key at most, so sweeps can't forget more keys than there have been calls.
+  claim every pub method { @keys.size <= old @keys.size + 1 }
+
   // Idle keys don't pile up, however many come and go.
   claim every pub method {
     every most: Int {
@@ -77,6 +80,11 @@ pub fn Tally.increment(edit self, key: K) -> ignorable Int {
   claim every other: K { other == key or @keeps(other, old self) }
   claim @is_last_of_its_ties(key)
   claim visits() <= 10
+
+  // Only a new key sweeps. Unless the Map is full, the steps that added the idle keys pay for that.
+  claim before Counts.sweep(counts) {
+    not (old @keys).has(key) and (counts.is_worth_sweeping() or counts.size() == no_slot)
+  }
 
   @make_room(key, no_slot)
   known = @keys.size

@@ -99,6 +99,7 @@ pub fn Counts.reset(edit self, slot: Slot) {
 // half are new since the last one.
 pub fn Counts.needs_sweep(self) -> Bool {
   proved require @is_valid()
+  claim if result { @is_worth_sweeping() }
 
   size = @queues.slot_count()
   buckets = @queues.queue_count() - 1
@@ -224,6 +225,11 @@ pub spec fn Counts.size(self) -> Int { @queues.slot_count() }
 
 // The buckets that take up memory, whether they're open or closed, apart from the ground.
 pub spec fn Counts.bucket_room(self) -> Int { @ladder.capacity() - 1 }
+
+// A sweep would go through at most 16 slots and buckets for each slot that it removes.
+pub spec fn Counts.is_worth_sweeping(self) -> Bool {
+  @size() + @bucket_room() <= 16 * (@size() - @active_size())
+}
 
 pub spec fn Counts.count_of(self, slot: Int) -> Int { @ladder.count_of(@queues.home(slot)) }
 
