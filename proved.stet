@@ -1,7 +1,8 @@
 // Laws about several calls, each written as a function that makes them. This file is only here for
 // its proofs, and the package's users can't import it.
 
-import ./tally { Amount, Tally }
+import ./src/ladder { too_many_steps }
+import ./tally { Amount, Buckets, Keys, Tally }
 
 // Going through the buckets meets each count in use once, from the lowest up, and no other count.
 pub fn counts_upward(tally: Tally<Text>) -> List<Int> {
@@ -83,4 +84,37 @@ pub fn lower(edit tally: Tally<Text>, amount: Amount) -> List<Text> {
   claim every key in result { tally.count(key) == 0 and result.count_of(key) == 1 }
 
   tally.lower_all(amount)
+}
+
+pub type Change = increment(Text) | decrement(Text) | remove(Text) | lower_all(Amount)
+
+// No change hangs, and none panics until about 2^63 steps up.
+pub fn change_in_any_way(edit tally: Tally<Text>, change: Change) {
+  claim never panics except [too_many_steps]
+  claim terminates
+
+  match change {
+    :increment(key) => tally.increment(key)
+    :decrement(key) => tally.decrement(key)
+    :remove(key) => tally.remove(key)
+    :lower_all(amount) => _ = tally.lower_all(amount)
+  }
+}
+
+// No read hangs or panics.
+pub fn read_in_every_way(tally: Tally<Text>, key: Text, count: Int) {
+  claim never panics
+  claim terminates
+
+  _ = (tally.size(), tally.is_empty(), tally.count(key), tally.size_at(count))
+  _ = (tally.highest(), tally.lowest(), tally.ascending(), tally.descending())
+  _ = (tally.leaders(), tally.laggards(), tally.keys_at(count))
+}
+
+// Nor does an iterator, however far it has gone.
+pub fn read_on(edit buckets: Buckets<Text>, take keys: Keys<Text>) {
+  claim never panics
+  claim terminates
+
+  _ = (buckets.next(), keys.list())
 }

@@ -341,6 +341,8 @@ pub fn Keys.list(take self) -> List<K> {
       }
     }
 
+    decreases @tally.counts.queues.age(@slot)
+
     keys.push(key)
   }
 

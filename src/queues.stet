@@ -100,7 +100,7 @@ pub fn Queues.move(edit self, slot: Slot, queue: QueueId) {
 pub fn Queues.move_all(edit self, from: QueueId, to: QueueId, edit moved: List<Slot>) {
   proved require @is_valid() and not @is_empty(from) and to < @queue_count() and to != from
   claim @is_valid() and @queue_count() == old @queue_count() and @slot_count() == old @slot_count()
-  claim (old self).is_appended(from, old moved, moved)
+  claim (old self).is_appended(from, old moved, moved) and @size(to) > (old self).size(to)
   claim every slot in 0..@slot_count() {
     if (old self).home(slot) == from { @home(slot) == to } else { @keeps(slot, old self, slot) }
   }
@@ -275,6 +275,11 @@ pub spec fn Queues.home(self, slot: Int) -> Int {
 // When a slot joined its queue.
 pub spec fn Queues.arrival(self, slot: Int) -> Int {
   if 0 <= slot < @history.arrivals.size { @history.arrivals[slot] } else { -1 }
+}
+
+// How long a slot has been in its queue, which is less for each slot behind it.
+pub spec fn Queues.age(self, slot: Int) -> Int {
+  if 0 <= slot < @links.size { @history.now - @arrival(slot) } else { 0 }
 }
 
 pub spec fn Queues.is_empty(self, queue: Int) -> Bool {
