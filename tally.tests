@@ -1,3 +1,6 @@
+import sim
+import tasks
+
 fn tally_of(words: Str) -> Tally<Text> {
   var tally = Tally<Text>.new()
   for word in words.words() { tally.increment(word) }
@@ -89,6 +92,14 @@ test "lowering by the largest amount, again and again, doesn't overflow" {
     expect tally.lower_all(Int.max_value()) == ["ann"]
     expect tally.lower_all(Int.max_value()).is_empty()
   }
+}
+
+test "lowering by a negative amount panics, and doesn't raise the counts" (below: u8) {
+  sim.allow_panics(1)
+  expect tasks.isolated(() => {
+    var tally = tally_of("ann")
+    tally.lower_all(-1 - Int(below))
+  }) fails tasks.StopReport { reason: :panic, .. }
 }
 
 test "lowering never sweeps, however many keys run out" {

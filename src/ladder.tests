@@ -1,3 +1,6 @@
+import sim
+import tasks
+
 // Returns the counts from the lowest up, and checks that the links down give the same.
 fn Ladder.counts(self) -> List<Int> {
   var upward = List<Int>(), downward = List<Int>(), up = @higher(ground), down = @lower(ground)
@@ -32,4 +35,17 @@ test "a closed bucket leaves the ring, and its number is used again" {
   expect ladder.counts() == rest
   expect ladder.open_above(ladder.lower(ground), 7) == closed
   expect ladder.counts() == rest + [7]
+}
+
+test "a count that the levels can't hold panics, and doesn't wrap around" {
+  sim.allow_panics(1)
+  var ladder = Ladder.new()
+  top = ladder.open_above(ground, Int.max_value())
+  ladder.lower_all(1)
+  expect ladder.counts() == [Int.max_value() - 1]
+  expect tasks.isolated(() => {
+    var raised = copy ladder
+    raised.relabel(top, Int.max_value())
+    raised.counts()
+  }) fails tasks.StopReport { reason: :panic, .. }
 }
