@@ -49,8 +49,10 @@ tally shows only the keys whose count is above zero.
 - Passing a Str for a Text key copies it for the call. Passing a Text doesn't.
 - The times are expected and amortized, as a Map's are. A tally keeps its memory when keys leave.
 - A key that reaches zero isn't freed at once. Now and then, a step up for a new key sweeps such
-  keys out, and takes about as long as when a Map grows. So a tally holds at most twice as many
-  keys as it has ever counted at once, plus 16.
+  keys out. So a tally holds at most twice as many keys as it has ever counted at once, plus 16.
+- **That step pauses for as long as it takes to visit every key,** which is tens of milliseconds for
+  a million. Sweeps go on in a tally that has stopped growing, for as long as new keys replace old
+  ones. See Pauses, below.
 
 ## Speed
 bench/server/main.stet opens and closes twenty million connections. It reads the extremes and the
@@ -65,6 +67,21 @@ its times for each step, on a shared machine where they drift by a quarter.
 On the large server, about three quarters of that goes to waiting for memory, as the caller fetches
 its key and the Map finds it. bench/main.stet times other sizes beside a plain Map, and keys that
 never come back. Build either with `stet build FILE -o tmp/bench`.
+
+### Pauses
+If keys never come back, a steady tally is swept about once each time that they've all been replaced.
+A sweep may shrink the Map's table, and then a later step pauses to grow it again. These are the
+times of those two steps in bench/pauses/main.stet. On a busier machine, a sweep for a million text
+keys has taken 70 ms.
+
+| Keys counted | A sweep comes after | Sweep, Text keys | Sweep, Int keys | Growing again |
+|-|-|-|-|-|
+| 10,000 | every 10,000 new keys | 0.1 to 0.2 ms | 0.1 ms | Too short to see |
+| 100,000 | every 100,000 | 2 to 3 ms | 1 to 2 ms | 0.4 to 1.4 ms |
+| 1,000,000 | every million | 30 to 45 ms | 20 to 30 ms | 10 to 25 ms |
+
+The pause depends on the keys that are held, including those at zero. So the first sweep after a
+crowd has left is a long one, however few keys remain. Only a new key can cause either pause.
 
 ## What's proved
 - A step changes its key's count by exactly one, but never below zero, and `remove` makes it zero.

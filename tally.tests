@@ -154,6 +154,19 @@ test "a thousand different counts don't let more keys pile up" {
   }
 }
 
+test "a steady tally is swept once each time that its keys have all been replaced" {
+  var tally = Tally<Int>.new(), sweeps = 0
+  for key in 0..11_000 {
+    held = tally.keys.size
+    tally.increment(key)
+    if tally.keys.size <= held { sweeps += 1 }
+    tally.decrement(key - 1000)
+  }
+
+  // The first thousand keys fill it, and each sweep waits for a few spare keys too.
+  expect tally.size() == 1000 and sweeps == 9
+}
+
 test "a key at zero is in no answer, before a sweep or after it" {
   var tally = tally_of("ann bo cy di bo")
   tally.decrement("ann")
