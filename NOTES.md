@@ -9,7 +9,9 @@
   So `keys_at` walks the buckets, and steps don't pay to keep an index of counts.
 - **May a step visit every key, if that's rare?** "Constant expected time" is taken to be amortized,
   as a Map's is. So a step up for a new key sometimes sweeps out the keys at zero. Lowering
-  never does.
+  never does. That step pauses for tens of milliseconds with a million keys, again and again if keys
+  keep being replaced. If no step may pause like that, keys have to be freed as they leave, which
+  makes the average step slower.
 
 ## Rules that must always hold
 1. A step changes that key's count by exactly one, and nobody else's.
@@ -19,6 +21,7 @@
 4. Among tied keys, the one that reached the count first comes first.
 5. Lowering all counts returns exactly the keys that ran out, without visiting the others.
 6. A step, and reading the highest or the lowest, take constant expected time.
+7. A tally holds at most twice as many keys as it has ever counted at once, plus 16.
 
 ## Other rules
 - Lowering all counts isn't a step, so it doesn't change the order of tied keys. A key that steps

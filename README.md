@@ -92,15 +92,38 @@ crowd has left is a long one, however few keys remain. Only a new key can cause 
   keys at their count, once each, and `size_at` gives their number.
 - A key that steps goes behind all those that it then ties with, and keys are listed in that order.
 - `lower_all` returns exactly the keys that ran out, once each and in order. It lowers the rest by
-  the amount, and keeps their order. Its walk follows one link for each key that it returns.
-- `size` is the number of keys whose count is above zero.
-- The code for the buckets and links never indexes out of range, and no count overflows unnoticed.
+  the amount, and keeps their order.
+- `size` is the number of keys whose count is above zero, and `is_empty` is true if there are none.
+- A tally holds at most twice as many keys as it has ever counted at once, plus 16. Keys at zero
+  never keep a new one out of a full Map.
+- No call hangs, and none panics but as listed under "Checked at run time".
 
-The proofs are checked for Int or Text keys, and the buckets and links don't depend on the key's type.
+These limits on work are proved too:
+- Apart from a sweep, a step or a `remove` looks at buckets and links at most ten times. Reading a
+  count, the size, an extreme, or an iterator's next key or bucket takes at most four looks.
+- `lower_all` takes at most four looks for each key that it returns, and four more. It never sweeps.
+- `keys_at` and `size_at` take at most two looks for each count between theirs and the nearer
+  extreme, and ten more.
+- Only a step up for a new key sweeps, and it forgets every key at zero. Unless the Map is full,
+  it waits until there's such a key for every 16 keys and buckets. A step adds one key at most, so
+  the steps pay for the sweeps.
 
-**Only tested:** the times above, the limit on keys that are held at zero, and `is_empty`. The tests
-also compare every call with a plain list, on all short runs and on long random ones, and compare a
-server's load with a plain Map.
+**Where the proofs stop.** They're checked for Text keys, and most for Int keys too. The buckets and
+links don't depend on the key's type. They assume that std's Map and List are right, and that memory
+doesn't run out. A look is one of the calls that src/work.stet lists. So the limits on work leave out
+what the Map does, copying a key, growing a list, and any loop in src/ladder.stet or src/queues.stet
+that doesn't make those calls, as a sweep's don't.
 
-**Checked at run time:** the positions that tie keys to their links. A negative `amount` panics, and
-so would about 2^63 steps up. A tally has room for 2^32 - 1 keys, as a Map does.
+**Only tested:**
+- That calls really take constant time. test/speed.stet times steps, reads and lowering beside 3,000
+  buckets and 20,000 tied keys, and tests/large.tests would run out of time if sweeps were too slow.
+  The times and pauses above were measured by hand.
+- That a program which imports the package can be released. test/importer.sh releases and runs the
+  example above, and every call with a key type of its own.
+
+The tests also compare every call with a plain list, on all short runs and on long random ones, and
+compare a server's load with a plain Map. They reach the sweep for a full Map with a small capacity.
+
+**Checked at run time:** a negative `amount` panics, and so does a count that overflows, which takes
+about 2^63 steps up. A tally has room for 2^32 - 1 keys, as a Map does. Near that limit, any new key
+may cause a sweep.

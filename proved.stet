@@ -88,7 +88,7 @@ pub fn lower(edit tally: Tally<Text>, amount: Amount) -> List<Text> {
 
 pub type Change = increment(Text) | decrement(Text) | remove(Text) | lower_all(Amount)
 
-// No change hangs, and none panics until about 2^63 steps up.
+// No change hangs, and none panics unless a count or a bucket's number overflows.
 pub fn change_in_any_way(edit tally: Tally<Text>, change: Change) {
   claim never panics except [too_many_steps]
   claim terminates
