@@ -476,10 +476,7 @@ pub proof fn queues_have_slots(queues: Queues, end: Int) {
   claim queues.size(0) + end - 1 <= queues.number_before(end) <= queues.slot_count()
 
   one_more_queue(queues.links, end - 1)
-  if end > 1 {
-    queues_have_slots(queues, end - 1)
-    size_is_zero_if_empty(queues, QueueId(end - 1))
-  }
+  if end > 1 { queues_have_slots(queues, end - 1) }
 }
 
 proof fn one_more_queue(links: [Link], queue: Int) {
