@@ -69,10 +69,10 @@ its key and the Map finds it. bench/main.stet times other sizes beside a plain M
 never come back. Build either with `stet build FILE -o tmp/bench`.
 
 ### Pauses
-If keys never come back, a steady tally is swept about once each time that they've all been replaced.
-A sweep may shrink the Map's table, and then a later step pauses to grow it again. These are the
-times of those two steps in bench/pauses/main.stet. On a busier machine, a sweep for a million text
-keys has taken 70 ms.
+If keys never come back, a steady tally is swept about once each time that they've all been
+replaced. A sweep may shrink the Map's table, and then a later step pauses to grow it again. These
+are the times of those two steps in bench/pauses/main.stet. In another run, the longest pause with a
+million text keys was 70 ms.
 
 | Keys counted | A sweep comes after | Sweep, Text keys | Sweep, Int keys | Growing again |
 |-|-|-|-|-|
@@ -110,9 +110,9 @@ These limits on work are proved too:
 
 **Where the proofs stop.** They're checked for Text keys, and most for Int keys too. The buckets and
 links don't depend on the key's type. They assume that std's Map and List are right, and that memory
-doesn't run out. A look is one of the calls that src/work.stet lists. So the limits on work leave out
-what the Map does, copying a key, growing a list, and any loop in src/ladder.stet or src/queues.stet
-that doesn't make those calls, as a sweep's don't.
+doesn't run out. A look is one of the calls that src/work.stet lists. So the limits on work leave
+out a sweep's own loops, what the Map does, copying a key, growing a list, and any loop in
+src/ladder.stet or src/queues.stet that doesn't make those calls.
 
 **Only tested:**
 - That calls really take constant time. test/speed.stet times steps, reads and lowering beside 3,000

@@ -116,5 +116,6 @@ pub fn read_on(edit buckets: Buckets<Text>, take keys: Keys<Text>) {
   claim never panics
   claim terminates
 
-  _ = (buckets.next(), keys.list())
+  if buckets.next() is some(bucket) { _ = bucket.keys() }
+  _ = keys.list()
 }
