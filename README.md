@@ -116,8 +116,9 @@ src/ladder.stet or src/queues.stet that doesn't make those calls.
 
 **Only tested:**
 - That calls really take constant time. test/speed.stet times steps, reads and lowering beside 3,000
-  buckets and 20,000 tied keys, and tests/large.tests would run out of time if sweeps were too slow.
-  The times and pauses above were measured by hand.
+  buckets and 20,000 tied keys, after 3,000 other buckets have closed and 13,000 keys have left.
+  tests/large.tests would run out of time if sweeps were too slow. The times and pauses above were
+  measured by hand.
 - That a program which imports the package can be released. test/importer.sh releases and runs the
   example above, and every call with a key type of its own.
 

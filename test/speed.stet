@@ -1,6 +1,8 @@
 // Times calls on a tiny tally and on one with many keys and many buckets, and fails if any is far
 // slower on the large one. The claims on `visits` can't see a walk over the Map, or a new loop
 // inside the ladder or the queues, and this can. It's a script because a test's clock is simulated.
+//
+// Each tally has also lost keys and buckets, since a walk over those would be just as slow.
 
 import tally { Tally }
 
@@ -14,7 +16,8 @@ const calls_in_trial = 50
 const floor = trials * calls_in_trial
 
 // Keys 1, 2, 3 and so on each have a bucket, two counts apart. A crowd is tied just below them.
-type Subject { tally: Tally<Int>, buckets: Int, crowd: Int }
+// Keys from `unused` on have never been counted.
+type Subject { tally: Tally<Int>, buckets: Int, crowd: Int, unused: Int }
 
 fn Subject.new(buckets: Int, crowd: Int) -> Subject {
   var tally = Tally<Int>.new()
@@ -26,7 +29,16 @@ fn Subject.new(buckets: Int, crowd: Int) -> Subject {
     for _ in 0..=floor { tally.increment(key) }
   }
 
-  Subject { tally, buckets, crowd }
+  // These leave as many closed buckets as open ones, and too few keys at zero to call for a sweep.
+  unused = 2 * buckets + crowd / 2 + 1
+  for key in buckets + 1..unused {
+    count = if key <= 2 * buckets { floor + 2 * (key - buckets) + 1 } else { 1 }
+    for _ in 0..count { tally.increment(key) }
+  }
+
+  for key in buckets + 1..unused { tally.remove(key) }
+
+  Subject { tally, buckets, crowd, unused }
 }
 
 // Lowering comes last, since it changes the counts that the others expect.
@@ -35,6 +47,7 @@ type Call =
   | step_down
   | step_in_the_crowd
   | add_and_remove
+  | add_a_new_key
   | read_a_count
   | read_the_extremes
   | read_the_first_keys
@@ -55,6 +68,10 @@ fn Subject.make(edit self, call: Call) -> Bool {
       and [1, 0].all(fall => tally.increment(middle) == count - fall)
     :step_in_the_crowd => tally.increment(-1) == lowest + 1 and tally.decrement(-1) == lowest
     :add_and_remove => tally.increment(0) == 1 and tally.remove(0) == 1
+    :add_a_new_key => {
+      @unused += 1
+      tally.increment(@unused - 1) == 1 and tally.decrement(@unused - 1) == 0
+    }
     :read_a_count => tally.count(middle) == count and tally.size() > @crowd and not tally.is_empty()
     :read_the_extremes => tally.highest() == highest and tally.lowest() == lowest
     :read_the_first_keys =>
