@@ -96,7 +96,8 @@ crowd has left is a long one, however few keys remain. Only a new key can cause 
 - `size` is the number of keys whose count is above zero, and `is_empty` is true if there are none.
 - A tally holds at most twice as many keys as it has ever counted at once, plus 16. Keys at zero
   never keep a new one out of a full Map.
-- No call hangs, and none panics but as listed under "Checked at run time".
+- No call hangs. Unless `amount` is negative, none panics before the tally has taken 2^63 - 1 steps
+  up, or has counted 2^32 - 1 keys at once.
 
 These limits on work are proved too:
 - Apart from a sweep, a step or a `remove` looks at buckets and links at most ten times. Reading a

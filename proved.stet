@@ -88,9 +88,12 @@ pub fn lower(edit tally: Tally<Text>, amount: Amount) -> List<Text> {
 
 pub type Change = increment(Text) | decrement(Text) | remove(Text) | lower_all(Amount)
 
-// No change hangs, and none panics unless a count or a bucket's number overflows.
+// No change hangs, and none panics before the tally is at a limit. Only a step up counts toward the
+// limit on steps, however far the counts have been lowered.
 pub fn change_in_any_way(edit tally: Tally<Text>, change: Change) {
   claim never panics except [too_many_steps]
+  claim before too_many_steps() { (old tally).is_at_a_limit() }
+  claim tally.fewest_steps_up() <= old tally.fewest_steps_up() + Int(change is :increment(_))
   claim terminates
 
   match change {

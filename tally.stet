@@ -42,6 +42,7 @@ pub type Tally<K: Key + Copy + Owned> {
 pub fn Tally.new() -> Tally<K> {
   claim every key: K { result.count(key) == 0 }
   claim every most: Size { result.is_sized_for(most) }
+  claim result.fewest_steps_up() == 0
 
   Tally { keys: Map(), counts: Counts.new() }
 }
@@ -412,6 +413,14 @@ pub Buckets<K> is Iterator {
 // It holds no more than is allowed for a tally that has never counted over `most` keys at once.
 pub spec fn Tally.is_sized_for(self, most: Int) -> Bool {
   @keys.size <= 2 * most + 16 and @counts.bucket_room() <= most
+}
+
+// The tally has taken at least this many steps up, as `change_in_any_way` in proved.stet shows.
+pub spec fn Tally.fewest_steps_up(self) -> Int { @counts.ladder.top_level() }
+
+// It has taken 2^63 - 1 steps up, or has counted 2^32 - 1 keys at once.
+pub spec fn Tally.is_at_a_limit(self) -> Bool {
+  @fewest_steps_up() >= (1 << 63) - 1 or not @is_sized_for((1 << 32) - 2)
 }
 
 // When a key reached its count. It only means something beside the arrival of a tied key.

@@ -48,6 +48,8 @@ pub inline fn Counts.push(edit self) {
   claim @is_last_at(old @size(), 1)
   claim every slot in 0..old @size() { @keeps(slot, old self) }
   claim @bucket_room() <= max(old @bucket_room(), @active_size())
+  claim @ladder.top_level() <= old @ladder.top_level() + 1
+  claim before too_many_steps() { (old @ladder).is_full() }
 
   lowest = @ladder.lowest()
   bucket = if @ladder.count(lowest) == 1 { lowest } else { @open_above(ground, 1) }
@@ -62,6 +64,8 @@ pub inline fn Counts.step_up(edit self, slot: Slot) -> Int {
   claim result == (old self).count_of(slot) + 1 and @is_last_at(slot, result)
   claim every other in 0..@size() { other == slot or @keeps(other, old self) }
   claim @bucket_room() <= max(old @bucket_room(), @active_size())
+  claim @ladder.top_level() <= old @ladder.top_level() + 1
+  claim before too_many_steps() { (old @ladder).is_full() }
 
   bucket = @queues.queue_of(slot)
   count = @ladder.count(bucket).checked_add(1) else too_many_steps()
@@ -76,6 +80,8 @@ pub inline fn Counts.step_down(edit self, slot: Slot) -> Int {
   claim result == (old self).count_of(slot) - 1 and @is_last_at(slot, result)
   claim every other in 0..@size() { other == slot or @keeps(other, old self) }
   claim @bucket_room() <= max(old @bucket_room(), @active_size())
+  claim @ladder.top_level() <= old @ladder.top_level()
+  claim before too_many_steps() { (old @ladder).is_full() }
 
   bucket = @queues.queue_of(slot)
   count = @ladder.count(bucket) - 1
@@ -90,6 +96,7 @@ pub fn Counts.reset(edit self, slot: Slot) {
   claim @is_valid() and @size() == old @size() and @count_of(slot) == 0
   claim every other in 0..@size() { other == slot or @keeps(other, old self) }
   claim @bucket_room() == old @bucket_room()
+  claim @ladder.top_level() <= old @ladder.top_level()
 
   @transfer(slot, ground)
 }
@@ -137,6 +144,7 @@ pub fn Counts.lower_all(edit self, amount: Int) -> List<Slot> {
   }
 
   claim (old self).is_ranked(result)
+  claim @ladder.top_level() <= old @ladder.top_level()
 
   // It follows one link for each slot that it returns, and looks at each of their buckets.
   claim Queues.next.calls.size == result.size and visits() <= 4 * result.size + 4
@@ -145,6 +153,7 @@ pub fn Counts.lower_all(edit self, amount: Int) -> List<Slot> {
   loop {
     invariant @is_valid() and @size() == old @size() and (old self).is_ranked(ran_out)
     invariant @bucket_room() == old @bucket_room()
+    invariant @ladder.top_level() <= old @ladder.top_level()
     invariant Queues.next.calls.size == ran_out.size and visits() <= 4 * ran_out.size
     invariant every slot in ran_out { 0 < (old self).count_of(slot) <= amount }
     invariant every slot: Slot {

@@ -21,7 +21,7 @@ type Rung { level: Level, lower: BucketId, higher: BucketId }
 pub type Ladder { rungs: List<Rung>, closed: List<BucketId> } where rungs.size > 0
 
 pub fn Ladder.new() -> Ladder {
-  claim result.is_valid() and result.capacity() == 1
+  claim result.is_valid() and result.capacity() == 1 and result.top_level() == 0
 
   Ladder { rungs: [Rung { level: 0, lower: ground, higher: ground }], closed: [] }
 }
@@ -99,6 +99,10 @@ pub fn Ladder.open_above(edit self, lower: BucketId, count: Int) -> BucketId {
   claim not (old self).is_open(result) and @keeps_all_but(old self, result)
   claim @capacity() == max(old @capacity(), result + 1) and result <= old @capacity()
   claim @capacity() == old @capacity() or @is_all_open()
+  claim @top_level() == max(old @top_level(), (old self).level_of(count))
+  claim before too_many_steps() {
+    (old self).level_of(count) > Int.max_value() or old @capacity() == 1 << 32
+  }
 
   higher = @rungs[lower].higher
   rung = Rung { level: @level_for(count), lower, higher }
@@ -113,6 +117,7 @@ pub fn Ladder.close(edit self, bucket: BucketId) {
   proved require @is_valid() and @is_open(bucket) and bucket != ground
   claim @is_valid() and not @is_open(bucket)
   claim @keeps_all_but(old self, bucket) and @capacity() == old @capacity()
+  claim @top_level() <= old @top_level()
 
   Rung { lower, higher, .. } = @rungs[bucket]
   @rungs[lower].higher = higher
@@ -126,6 +131,8 @@ pub fn Ladder.relabel(edit self, bucket: BucketId, count: Int) {
   proved require @fits_between(@lower(bucket), count, @higher(bucket))
   claim @is_valid() and @is_open(bucket) and @count_of(bucket) == count
   claim @keeps_all_but(old self, bucket) and @capacity() == old @capacity()
+  claim @top_level() <= max(old @top_level(), (old self).level_of(count))
+  claim before too_many_steps() { (old self).level_of(count) > Int.max_value() }
 
   @rungs[bucket].level = @level_for(count)
 }
@@ -134,7 +141,7 @@ pub fn Ladder.relabel(edit self, bucket: BucketId, count: Int) {
 pub fn Ladder.lower_all(edit self, amount: Int) {
   proved require @is_valid() and amount >= 0
   proved require @lowest() == ground or amount < @count_of(@lowest())
-  claim @is_valid() and @capacity() == old @capacity()
+  claim @is_valid() and @capacity() == old @capacity() and @top_level() == old @top_level()
   claim every bucket in 1..@capacity() {
     @is_open(bucket) == (old self).is_open(bucket)
       and if @is_open(bucket) { @count_of(bucket) == (old self).count_of(bucket) - amount }
@@ -161,6 +168,17 @@ pub spec fn Ladder.capacity(self) -> Int { @rungs.size }
 
 pub spec fn Ladder.is_open(self, bucket: Int) -> Bool {
   0 <= bucket < @rungs.size and every other in @closed { other != bucket }
+}
+
+// The level that a count would have.
+pub spec fn Ladder.level_of(self, count: Int) -> Int { @rungs[ground].level + count }
+
+// The highest level that's in use, which is the first that would overflow.
+pub spec fn Ladder.top_level(self) -> Int { @level_of(@count_of(@highest())) }
+
+// There's no level or no bucket number to spare.
+pub spec fn Ladder.is_full(self) -> Bool {
+  @top_level() == Int.max_value() or @capacity() == 1 << 32
 }
 
 pub spec fn Ladder.is_all_open(self) -> Bool { @closed.is_empty() }
