@@ -40,16 +40,19 @@ tally shows only the keys whose count is above zero.
 | `highest()`, `lowest()` | Return the extreme counts, or none if there are no keys. | Constant |
 | `leaders()`, `laggards()` | Go through the keys at those counts. | Constant for each key |
 | `ascending()`, `descending()` | Go through the buckets. Each has a `count`, a `size` and `keys()`. | Constant for each bucket |
-| `keys_at(count)`, `size_at(count)` | Go through the keys at a count, or say how many there are. | Walks the buckets from the nearer extreme |
+| `keys_at(count)`, `size_at(count)` | Go through the keys at a count, or say how many there are. | Walks the buckets from the extreme whose count is nearer |
 | `lower_all(amount = 1)` | Lowers every count, and returns the keys that ran out, lowest first. | Constant for each key returned |
 
 - Tied keys always come in the order that they reached their count, from above or from below.
 - The calls that go through keys or buckets return iterators, which borrow the tally. Use `first()`
   for one key, and `list()` for a copy of the keys that you can hold while you change the tally.
+- If one key is far ahead of the rest, `keys_at` and `size_at` walk up from the lowest, even for the
+  runners-up. To read the top few counts, use `descending()`.
 - Passing a Str for a Text key copies it for the call. Passing a Text doesn't.
 - The times are expected and amortized, as a Map's are. A tally keeps its memory when keys leave.
-- A key that reaches zero isn't freed at once. Now and then, a step up for a new key sweeps such
-  keys out. So a tally holds at most twice as many keys as it has ever counted at once, plus 16.
+- A key that reaches zero isn't freed at once, even by `remove`, and stays for good if no new key
+  comes. Now and then, a step up for a new key sweeps such keys out. So a tally holds at most twice
+  as many keys as it has ever counted at once, plus 16.
 - **That step pauses for as long as it takes to visit every key,** which is tens of milliseconds for
   a million. Sweeps go on in a tally that has stopped growing, for as long as new keys replace old
   ones. See Pauses, below.
@@ -128,4 +131,5 @@ compare a server's load with a plain Map. They reach the sweep for a full Map wi
 
 **Checked at run time:** a negative `amount` panics, and so does a count that overflows, which takes
 about 2^63 steps up. A tally has room for 2^32 - 1 keys, as a Map does. Near that limit, any new key
-may cause a sweep.
+may cause a sweep. A program that says `must not panic` can't call `increment`, but one that says
+`must only panic explicitly` can.

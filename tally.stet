@@ -182,7 +182,7 @@ pub fn Tally.laggards(self) -> Keys<K> {
 }
 
 // Returns the keys with a given count. There are none at zero or below. To find them, it walks the
-// buckets from the nearer extreme.
+// buckets from the extreme whose count is nearer.
 pub fn Tally.keys_at(self, count: Int) -> Keys<K> {
   claim result.lists(self, count)
   claim visits() <= 2 * @distance_to_extreme(count) + 10
