@@ -123,8 +123,9 @@ src/ladder.stet or src/queues.stet that doesn't make those calls.
   buckets and 20,000 tied keys, after 3,000 other buckets have closed and 13,000 keys have left.
   tests/large.tests would run out of time if sweeps were too slow. The times and pauses above were
   measured by hand.
-- That a program which imports the package can be released. test/importer.sh releases and runs the
-  example above, and every call with a key type of its own.
+- That a program which imports the package can be released. slow/importer.sh releases and runs the
+  example above, and every call with a key type of its own. It takes over a minute, so the gate
+  doesn't run it. Run `sh slow/importer.sh` after any change to the code or its claims.
 
 The tests also compare every call with a plain list, on all short runs and on long random ones, and
 compare a server's load with a plain Map. They reach the sweep for a full Map with a small capacity.
