@@ -12,8 +12,7 @@ import ./src/ladder { BucketId, ground }
 import ./src/queues { Queues, Slot, no_slot }
 import ./src/work { visits }
 
-// A sweep looks at every key, and `visits` doesn't count that. So nothing but a step up may sweep,
-// and nothing but a sweep may look in that way.
+// Nothing but a step up may sweep, and nothing but a sweep may look at the links in that way.
 claim never uses Counts.sweep except [Tally.increment]
 claim never uses Queues.is_outside except [Tally.sweep]
 

@@ -35,7 +35,6 @@ pub fn Queues.queue_of(self, slot: Slot) -> QueueId {
   @links[slot].queue
 }
 
-// This is for sweeps, whose work is limited apart from the calls that `visits` counts.
 pub fn Queues.is_outside(self, slot: Slot, queue: QueueId) -> Bool {
   proved require slot < @slot_count()
 

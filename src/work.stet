@@ -5,7 +5,6 @@ import ./queues { Queues }
 
 // How often the call has looked at a bucket or at a key's link. Outside their own modules, these
 // calls are the only way to do that, so a walk over the buckets or along a line has to make them.
-// A sweep has its own way, which tally.stet keeps other code from using.
 pub spec fn visits() -> Int {
   Ladder.count.calls.size
     + Ladder.higher.calls.size
@@ -13,5 +12,6 @@ pub spec fn visits() -> Int {
     + Queues.first.calls.size
     + Queues.size.calls.size
     + Queues.queue_of.calls.size
+    + Queues.is_outside.calls.size
     + Queues.next.calls.size
 }
