@@ -67,7 +67,8 @@ pub fn Tally.is_empty(self) -> Bool {
 
 // Returns a key's count, which is zero if it isn't in the tally.
 pub fn Tally.count(self, key: K) -> Int {
-  claim result >= 0 and (result == 0 or @keys.has(key))
+  // No tally holds a key that isn't counted, so the call in which one leaves has to free it.
+  claim result >= 0 and (result > 0) == @keys.has(key)
   claim visits() <= 2
 
   position = @keys.position(key) else return 0
