@@ -9,29 +9,21 @@ pub module
 
 import ./src/counts { Counts }
 import ./src/ladder { BucketId, ground }
-import ./src/queues { Queues, Slot, no_slot }
+import ./src/queues { Slot, no_slot }
 import ./src/work { visits }
-
-// Nothing but a step up may sweep, and nothing but a sweep may look at the links in that way.
-claim never uses Counts.sweep except [Tally.increment]
-claim never uses Queues.is_outside except [Tally.sweep]
 
 // How far to lower every count.
 pub type Amount = Int where it >= 0
 
-// Counts keys. Its calls only ever show those whose count is above zero.
+// Counts keys. It holds only those whose count is above zero.
 pub type Tally<K: Key + Copy + Owned> {
-  // A key's position here is its slot in `counts`, and a key that reaches zero stays in both
-  // until the next sweep. That's much faster than removing keys one by one, and many come back.
+  // A key's position here is its slot in `counts`, since both fill a gap with their last item.
   keys: Map<K, ()>,
   counts: Counts,
 }
   claim @counts.is_valid() and @counts.size() == @keys.size
 
-  // A call adds one key at most, so sweeps can't forget more keys than there have been calls.
-  claim every pub method { @keys.size <= old @keys.size + 1 }
-
-  // Idle keys don't pile up, however many come and go.
+  // Buckets don't pile up, however many come and go.
   claim every pub method {
     every most: Int {
       if (old self).is_sized_for(most) and @size() <= most { @is_sized_for(most) }
@@ -51,18 +43,14 @@ pub fn Tally.size(self) -> Size {
   claim result == @keys.entry_list().count(entry => @count(entry.key) > 0)
   claim visits() <= 1
 
-  prove every slot, entry in @keys.entry_list() {
-    (@counts.queues.home(slot) != ground) == (@count(entry.key) > 0)
-  }
-
-  @counts.active_size()
+  @keys.size
 }
 
 pub fn Tally.is_empty(self) -> Bool {
   claim result == every key: K { @count(key) == 0 }
   claim visits() <= 1
 
-  @size() == 0
+  @keys.is_empty()
 }
 
 // Returns a key's count, which is zero if it isn't in the tally.
@@ -82,17 +70,10 @@ pub fn Tally.increment(edit self, key: K) -> ignorable Int {
   claim @is_last_of_its_ties(key)
   claim visits() <= 10
 
-  // Only a new key sweeps. Unless the Map is full, the steps that added the idle keys pay for that.
-  claim before Counts.sweep(counts) {
-    not (old @keys).has(key) and (counts.is_worth_sweeping() or counts.size() == no_slot)
-  }
-
-  @make_room(key, no_slot)
   known = @keys.size
-  position = find_or_add(edit @keys, key, @counts)
+  position = @keys.position_or_insert(key, ())
   if position < known { return @counts.step_up(Slot(position)) }
   @counts.push()
-  if @counts.needs_sweep() { @sweep() }
   1
 }
 
@@ -105,7 +86,9 @@ pub fn Tally.decrement(edit self, key: K) -> ignorable Int? {
   claim @count(key) == 0 or @is_last_of_its_ties(key)
   claim visits() <= 10
 
-  @counts.step_down(try @active_slot(key))
+  count = @counts.step_down(Slot(try @keys.position(key)))
+  if count == 0 { @keys.swap_remove(key) }
+  count
 }
 
 // Drops a key and returns the count that it had, or none if it wasn't there.
@@ -115,9 +98,10 @@ pub fn Tally.remove(edit self, key: K) -> ignorable Int? {
   claim every other: K { other == key or @keeps(other, old self) }
   claim visits() <= 10
 
-  slot = try @active_slot(key)
+  slot = Slot(try @keys.position(key))
   count = @counts.count(slot)
-  @counts.reset(slot)
+  @counts.swap_remove(slot)
+  @keys.swap_remove(key)
   count
 }
 
@@ -132,7 +116,32 @@ pub fn Tally.lower_all(edit self, amount: Amount = 1) -> List<K> {
   // Its work depends only on how many keys it returns.
   claim visits() <= 4 * result.size + 4
 
-  @counts.lower_all(amount).map(slot => copy @keys.key_at(slot))
+  var ran_out = List<K>()
+  while @counts.first_up_to(amount) is some(slot) {
+    invariant @counts.is_valid() and @counts.size() == @keys.size
+    invariant @counts.bucket_room() == old @counts.bucket_room()
+    invariant @counts.ladder.top_level() <= old @counts.ladder.top_level()
+    invariant every key: K {
+      if ran_out.has(key) { @count(key) == 0 } else { @keeps(key, old self) }
+    }
+
+    invariant every key in ran_out { 0 < (old self).count(key) <= amount }
+    invariant (old self).is_ranked(ran_out)
+    invariant every gone in ran_out {
+      every key: K { @count(key) == 0 or (old self).ranks_before(gone, key) }
+    }
+
+    invariant visits() <= 4 * ran_out.size
+    decreases @keys.size
+
+    key: K = @keys.key_at(slot)
+    @counts.swap_remove(slot)
+    @keys.swap_remove(key)
+    ran_out.push(key)
+  }
+
+  @counts.lower_all(amount)
+  ran_out
 }
 
 // Returns the highest count, or none if the tally is empty.
@@ -197,7 +206,6 @@ pub fn Tally.size_at(self, count: Int) -> Size {
   claim visits() <= 2 * @distance_to_extreme(count) + 10
 
   bucket = @counts.ladder.find(count)
-  if bucket == ground { return 0 }
   proof size_is_true(self, bucket)
   @counts.queues.size(bucket)
 }
@@ -218,73 +226,11 @@ pub fn Tally.descending(self) -> Buckets<K> {
   Buckets { tally: self, is_ascending: false }
 }
 
-// Returns a key's slot, if its count is above zero.
-fn Tally.active_slot(self, key: K) -> Slot? {
-  slot = Slot(try @keys.position(key))
-  if @counts.is_idle(slot) { none } else { slot }
-}
-
-// Idle keys mustn't keep a new one out of a Map that's full. Only tests pass a smaller capacity
-// than a Map's.
-inline fn Tally.make_room(edit self, key: K, capacity: Size) {
-  claim every other: K { @keeps(other, old self) }
-  claim @keys.size != capacity or @keys.has(key) or @size() == capacity
-  claim @keys.size <= old @keys.size and identical(@counts.ladder, old @counts.ladder)
-
-  if @keys.size == capacity and @size() < capacity and not @keys.has(key) { @sweep() }
-}
-
-// Returns a key's position, and adds it if it's new.
-inline fn find_or_add<K: Key + Copy + Owned>(edit keys: Map<K, ()>, key: K, counts: Counts) -> Int {
-  // The Map only overflows if every key in it is counted.
-  proved require counts.is_valid()
-  proved require keys.size < no_slot or keys.has(key) or counts.active_size() == no_slot
-
-  keys.position_or_insert(key, ())
-}
-
-// Forgets the keys whose count is zero.
-fn Tally.sweep(edit self) {
-  claim every key: K { @keeps(key, old self) }
-  claim @size() == old @size() and @keys.size == @size()
-  claim identical(@counts.ladder, old @counts.ladder)
-
-  drop_idle_keys(edit @keys, @counts)
-  @counts.sweep()
-}
-
-// The other keys close up, just as their slots will.
-fn drop_idle_keys<K: Key + Copy + Owned>(edit keys: Map<K, ()>, counts: Counts) {
-  proved require keys.size == counts.size()
-
-  spec active = counts.queues.slots_outside(ground, counts.size())
-  claim keys.size == active.size
-  claim every now, was in active { keys.key_at(now) == (old keys).key_at(was) }
-
-  // `retain` visits the keys in order, so counting its calls gives each key's slot.
-  spec var kept = keys.entry_list()[..0]
-  var slot = 0
-  keys.retain((_key, _) => {
-    spec survivors = counts.queues.slots_outside(ground, slot)
-
-    invariant kept.size == survivors.size
-    invariant every now, was in survivors { kept[now].key == (old keys).key_at(was) }
-
-    stays = counts.queues.is_outside(Slot(slot), ground)
-    spec kept = if stays { kept + [MapEntry { key: _key, value: () }] } else { kept }
-    slot += 1
-    stays
-  })
-
-  prove keys.size == kept.size
-  prove every now in 0..kept.size { keys.key_at(now) == kept[now].key }
-}
-
 fn Tally.keys_in(self, bucket: BucketId) -> Keys<K> {
   proved require @counts.ladder.is_open(bucket)
   claim result.lists(self, @counts.ladder.count_of(bucket))
 
-  Keys { tally: self, slot: if bucket == ground { no_slot } else { @counts.queues.first(bucket) } }
+  Keys { tally: self, slot: @counts.queues.first(bucket) }
 }
 
 fn Tally.count_in(self, bucket: BucketId) -> Int? {
@@ -299,7 +245,7 @@ fn Tally.count_in(self, bucket: BucketId) -> Int? {
 // An iterator over the keys at one count, in the order that they reached it. It borrows the tally,
 // so to change the tally in a loop, go through its `list()`.
 pub type Keys<K: Key + Copy + Owned> { tally: read Tally<K>, slot: Slot }
-  claim @slot == no_slot or (@slot < @tally.keys.size and @tally.counts.count_of(@slot) > 0)
+  claim @slot == no_slot or @slot < @tally.keys.size
 
 pub Keys<K> is Iterator {
   fn next(edit self) -> read K? {
@@ -394,7 +340,7 @@ pub Buckets<K> is Iterator {
 
     claim visits() <= 4
 
-    Counts { ladder, queues, .. } = @tally.counts
+    Counts { ladder, queues } = @tally.counts
     bucket = if @is_ascending { ladder.higher(@latest) } else { ladder.lower(@latest) }
     if bucket == ground { return none }
     proof count_is_in_use(@tally, bucket)
@@ -410,9 +356,9 @@ pub Buckets<K> is Iterator {
 
 // The claims are written in these terms.
 
-// It holds no more than is allowed for a tally that has never counted over `most` keys at once.
+// It has no more keys or buckets, open or closed, than it takes to count `most` keys at once.
 pub spec fn Tally.is_sized_for(self, most: Int) -> Bool {
-  @keys.size <= 2 * most + 16 and @counts.bucket_room() <= most
+  @keys.size <= most and @counts.bucket_room() <= most
 }
 
 // The tally has taken at least this many steps up, as `change_in_any_way` in proved.stet shows.
@@ -425,11 +371,7 @@ pub spec fn Tally.is_at_a_limit(self) -> Bool {
 
 // When a key reached its count. It only means something beside the arrival of a tied key.
 pub spec fn Tally.arrival(self, key: K) -> Int {
-  if @keys.position(key) is some(slot) and @count(key) > 0 {
-    @counts.queues.arrival(slot)
-  } else {
-    -1
-  }
+  if @keys.position(key) is some(slot) { @counts.queues.arrival(slot) } else { -1 }
 }
 
 // The key has the count and the place in line that it had before.
@@ -456,11 +398,11 @@ pub spec fn Tally.is_last_of_its_ties(self, key: K) -> Bool {
 }
 
 pub spec fn Tally.is_in_use(self, count: Int) -> Bool {
-  count > 0 and any slot in 0..@keys.size { @count(@keys.key_at(slot)) == count }
+  any slot in 0..@keys.size { @count(@keys.key_at(slot)) == count }
 }
 
 pub spec fn Tally.number_at(self, count: Int) -> Int {
-  @keys.entry_list().count(entry => count > 0 and @count(entry.key) == count)
+  @keys.entry_list().count(entry => @count(entry.key) == count)
 }
 
 // How far a count is from the nearer extreme, or zero if it isn't between them.
@@ -508,7 +450,7 @@ proof fn count_is_in_use<K: Key + Copy + Owned>(tally: Tally<K>, bucket: BucketI
 }
 
 proof fn size_is_true<K: Key + Copy + Owned>(tally: Tally<K>, bucket: BucketId) {
-  require tally.counts.ladder.is_open(bucket) and bucket != ground
+  require tally.counts.ladder.is_open(bucket)
   claim tally.counts.queues.size(bucket) == tally.number_at(tally.counts.ladder.count_of(bucket))
 
   prove every slot, entry in tally.keys.entry_list() {

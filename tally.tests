@@ -102,11 +102,11 @@ test "lowering by a negative amount panics, and doesn't raise the counts" (below
   }) fails tasks.StopReport { reason: :panic, .. }
 }
 
-test "lowering never sweeps, however many keys run out" {
+test "lowering lets go of every key that runs out" {
   var tally = Tally<Int>.new()
   for key in 0..1000 { tally.increment(key) }
   tally.increment(0)
-  expect tally.lower_all().size == 999 and tally.keys.size == 1000
+  expect tally.lower_all().size == 999 and tally.keys.keys() == [0]
 }
 
 test "a steady turnover of keys needs no more buckets" {
@@ -120,7 +120,7 @@ test "a steady turnover of keys needs no more buckets" {
   expect tally.size() == 2 and tally.counts.queues.queue_count() == 4
 }
 
-test "keys that have left don't pile up, however they left and however many buckets there are" {
+test "keys that have left aren't held, however they left and however many buckets there are" {
   var tally = Tally<Int>.new()
   spread = each(0, 1)
   for key in -100..0 {
@@ -136,12 +136,11 @@ test "keys that have left don't pile up, however they left and however many buck
       else => expect tally.lower_all() == [key]
     }
 
-    // Up to 101 keys are counted at once.
-    expect tally.size() == 100 and tally.keys.size <= 2 * 101 + 16
+    expect tally.size() == 100 and tally.keys.size == 100
   }
 }
 
-test "a thousand different counts don't let more keys pile up" {
+test "a thousand different counts don't keep a key that has left" {
   var tally = Tally<Int>.new()
   for key in 1..=1000 {
     for _ in 0..key { tally.increment(-key) }
@@ -150,28 +149,14 @@ test "a thousand different counts don't let more keys pile up" {
   for key in 0..20_000 {
     tally.increment(key)
     tally.decrement(key)
-    expect tally.keys.size <= 2 * 1001 + 16
+    expect tally.keys.size == 1000
   }
 }
 
-test "a steady tally is swept once each time that its keys have all been replaced" {
-  var tally = Tally<Int>.new(), sweeps = 0
-  for key in 0..11_000 {
-    held = tally.keys.size
-    tally.increment(key)
-    if tally.keys.size <= held { sweeps += 1 }
-    tally.decrement(key - 1000)
-  }
-
-  // The first thousand keys fill it, and each sweep waits for a few spare keys too.
-  expect tally.size() == 1000 and sweeps == 9
-}
-
-test "a key at zero is in no answer, before a sweep or after it" {
+test "a key at zero is in no answer" {
   var tally = tally_of("ann bo cy di bo")
   tally.decrement("ann")
   tally.decrement("bo")
-  if each(false, true) { tally.sweep() }
   expect tally.size() == 3 and tally.laggards().list() == ["cy", "di", "bo"]
   expect tally.keys_at(0).first() is none and tally.size_at(0) == 0
   expect tally.decrement("ann") is none and tally.remove("ann") is none
@@ -179,42 +164,29 @@ test "a key at zero is in no answer, before a sweep or after it" {
   expect tally.is_empty() and tally.leaders().first() is none and tally.size_at(0) == 0
 }
 
-test "keys that have left don't make a growing tally double its memory" {
+test "a growing tally holds no key that has left, and keeps the rest in order" {
   var tally = Tally<Int>.new()
   for key in 0..1200 {
     tally.increment(key)
     if key % 5 == 0 { tally.decrement(key) }
-    expect tally.keys.size <= 1024
+    expect tally.keys.size == key - key / 5
   }
 
   expect tally.laggards().list() == List.filled_by(1200, key => key).filter(key => key % 5 != 0)
 }
 
-test "a full Map makes room for a new key, and sweeps for no other" {
-  var tally = tally_of("ann bo cy di bo")
-  tally.decrement("ann")
-  tally.decrement("bo")
-  (key, capacity, held) = each(("ed", 4, 3), ("ed", 5, 4), ("ann", 4, 4), ("bo", 4, 4))
-  tally.make_room(key, capacity)
-  expect tally.keys.size == held and tally.laggards().list() == ["cy", "di", "bo"]
-  expect tally.increment(key) == if key == "bo" { 2 } else { 1 }
-  expect tally.keys.size <= capacity
+test "keys that leave from the front and the middle don't disturb a tie" {
+  var tally = tally_of("a b c d")
+  expect tally.remove("a") == 1 and tally.decrement("c") == 0 and tally.keys.size == 2
+  tally.increment("a")
+  tally.increment("c")
+  expect tally.leaders().list() == ["b", "d", "a", "c"]
+  expect tally.lower_all() == ["b", "d", "a", "c"] and tally.keys.is_empty()
 }
 
-test "a tiny tally that once had many buckets isn't swept all the time" {
-  var tally = Tally<Int>.new(), sweeps = 0
-  for key in 1..=200 {
-    for _ in 0..key { tally.increment(-key) }
-  }
-
-  expect tally.lower_all(200).size == 200
-  for key in 0..1000 {
-    held = tally.keys.size
-    tally.increment(key)
-    tally.decrement(key)
-    if tally.keys.size <= held { sweeps += 1 }
-  }
-
-  // Each sweep visits the 200 closed buckets, so it takes as many steps to pay for one.
-  expect 1 <= sweeps <= 5
+test "keys that run out of several buckets are gone, and come back at the end of the line" {
+  var tally = tally_of("a a a b c c d e e e")
+  expect tally.lower_all(2) == ["b", "d", "c"] and tally.keys.keys().sorted() == ["a", "e"]
+  expect tally.decrement("d") is none and tally.increment("b") == 1
+  expect tally.leaders().list() == ["a", "e", "b"]
 }

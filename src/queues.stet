@@ -35,12 +35,6 @@ pub fn Queues.queue_of(self, slot: Slot) -> QueueId {
   @links[slot].queue
 }
 
-pub fn Queues.is_outside(self, slot: Slot, queue: QueueId) -> Bool {
-  proved require slot < @slot_count()
-
-  @links[slot].queue != queue
-}
-
 pub fn Queues.size(self, queue: QueueId) -> Size {
   proved require queue < @queue_count()
 
@@ -95,141 +89,13 @@ pub fn Queues.move(edit self, slot: Slot, queue: QueueId) {
   @link_last(slot, queue)
 }
 
-// Moves a whole queue to the back of another, and adds its slots to `moved`, in order.
-pub fn Queues.move_all(edit self, from: QueueId, to: QueueId, edit moved: List<Slot>) {
-  proved require @is_valid() and not @is_empty(from) and to < @queue_count() and to != from
-  claim @is_valid() and @queue_count() == old @queue_count() and @slot_count() == old @slot_count()
-  claim (old self).is_appended(from, old moved, moved) and @size(to) > (old self).size(to)
-  claim every slot in 0..@slot_count() {
-    if (old self).home(slot) == from { @home(slot) == to } else { @keeps(slot, old self, slot) }
-  }
+// Removes a slot. The highest slot takes its number, and keeps its own place in line.
+pub fn Queues.swap_remove(edit self, slot: Slot) {
+  proved require @is_valid() and slot < @slot_count()
+  claim @is_valid() and @has_removed(slot, old self)
 
-  Queue { first, last, size } = @queues[from]
-  moved.reserve(size)
-  @relabel(from, to, edit moved)
-  @queues[from] = Queue {}
-  edit line = @queues[to]
-  if line.last == no_slot { line.first = first } else { @links[line.last].next = first }
-  @links[first].previous = line.last
-  line.last = last
-  line.size += size
-  @history = proof_only((old self).history_after_moving(from))
-}
-
-// Marks a queue's slots as another's without relinking them, and adds them to `moved`.
-fn Queues.relabel(edit self, from: QueueId, to: QueueId, edit moved: List<Slot>) {
-  proved require @is_valid() and from < @queue_count() and to != from
-  claim identical(self, Queues { ..old self, links: @links }) and @links.size == old @links.size
-  claim (old self).is_appended(from, old moved, moved)
-  claim every slot, link in old @links {
-    @links[slot] == Link { ..link, queue: if link.queue == from { to } else { link.queue } }
-  }
-
-  claim keeps_sizes(@links, old @links, from, to) and number_in(@links, from) == 0
-
-  // It visits one link for each slot that it moves.
-  claim Queues.next.calls.size == moved.size - old moved.size
-
-  var slot = @first(from)
-  while slot != no_slot {
-    invariant slot == no_slot or (old self).home(slot) == from
-    invariant (old self).is_appended_up_to(from, slot, old moved, moved)
-    invariant every other, link in old @links {
-      @links[other] == Link {
-        ..link,
-        queue: if (old self).is_ahead(other, slot, from) { to } else { link.queue },
-      }
-    }
-
-    invariant keeps_sizes(@links, old @links, from, to)
-    invariant Queues.next.calls.size == moved.size - old moved.size
-    decreases number_in(@links, from)
-
-    moved.push(slot)
-    @links[slot].queue = to
-    slot = @next(slot)
-  }
-}
-
-// Removes all the slots in a queue. The others close up, as a Map's entries do after `retain`, and
-// keep their places in line.
-pub fn Queues.remove_all(edit self, queue: QueueId) {
-  proved require @is_valid() and queue < @queue_count()
-  claim @is_valid() and @queue_count() == old @queue_count() and @has_removed(queue, old self)
-  claim @size(queue) == 0 and @slot_count() == old @slot_count() - (old self).size(queue)
-
-  spec kept = @slots_outside(queue, @slot_count())
-  @history = proof_only(History { ..@history, arrivals: kept.map(slot => @arrival(slot)) })
-  new_slots = close_up(edit @links, queue)
-  @queues[queue] = Queue {}
-  @renumber(new_slots)
-}
-
-// Drops a queue's links, and returns where each of the others has gone.
-fn close_up(edit links: List<Link>, queue: QueueId) -> List<Slot> {
-  proved require links.size <= no_slot
-
-  spec survivors = slots_outside(old links, queue, old links.size)
-  claim result.size == old links.size and links.size == survivors.size
-  claim every slot, new_slot in result { new_slot == number_outside(old links, queue, slot) }
-  claim every slot, was in survivors { links[slot] == (old links)[was] }
-  claim every other: QueueId {
-    other == queue or number_in(links, other) == number_in(old links, other)
-  }
-
-  var new_slots = List.filled(links.size, no_slot), kept = 0
-  for slot in 0..new_slots.size {
-    invariant kept == number_outside(old links, queue, slot)
-    invariant every other: QueueId {
-      other == queue or number_in(links[..kept], other) == number_in((old links)[..slot], other)
-    }
-
-    // Every link is copied, since a branch on whether it stays would be hard to predict.
-    link = links[slot]
-    new_slots[slot] = Slot(kept)
-    links[kept] = link
-    kept += Int(link.queue != queue)
-  }
-
-  links.truncate(kept)
-  new_slots
-}
-
-fn Queues.renumber(edit self, new_slots: [Slot]) {
-  proved require every link in @links {
-    is_covered(link.previous, new_slots) and is_covered(link.next, new_slots)
-  }
-
-  proved require every line in @queues {
-    is_covered(line.first, new_slots) and is_covered(line.last, new_slots)
-  }
-
-  claim @slot_count() == old @slot_count() and @queue_count() == old @queue_count()
-  claim identical(@history, old @history)
-  claim every slot, link in old @links { @links[slot] == link.renumbered(new_slots) }
-  claim every queue, line in old @queues { @queues[queue] == line.renumbered(new_slots) }
-  claim every queue: QueueId { number_in(@links, queue) == number_in(old @links, queue) }
-
-  for edit link in @links { link = link.renumbered(new_slots) }
-  for edit line in @queues { line = line.renumbered(new_slots) }
-}
-
-fn Link.renumbered(self, new_slots: [Slot]) -> Link {
-  proved require is_covered(@previous, new_slots) and is_covered(@next, new_slots)
-
-  Link { ..self, previous: renumbered(@previous, new_slots), next: renumbered(@next, new_slots) }
-}
-
-fn Queue.renumbered(self, new_slots: [Slot]) -> Queue {
-  proved require is_covered(@first, new_slots) and is_covered(@last, new_slots)
-
-  Queue { ..self, first: renumbered(@first, new_slots), last: renumbered(@last, new_slots) }
-}
-
-fn renumbered(slot: Slot, new_slots: [Slot]) -> Slot {
-  proved require is_covered(slot, new_slots)
-
-  if slot == no_slot { no_slot } else { new_slots[slot] }
+  @unlink(slot)
+  @fill_gap(slot)
 }
 
 fn Queues.link_last(edit self, slot: Slot, queue: QueueId) {
@@ -264,6 +130,19 @@ fn Queues.unlink(edit self, slot: Slot) {
   @links[if next == no_slot { slot } else { next }].previous = previous
 }
 
+// Moves the highest slot's link over an unlinked one, and tells its neighbors.
+fn Queues.fill_gap(edit self, slot: Slot) {
+  proved require @is_valid_without(slot) and slot < @slot_count()
+  claim @is_valid() and @has_removed(slot, old self)
+
+  _ = @links.swap_remove(slot)
+  @history = proof_only(@history.swap_removed(slot))
+  if slot == @links.size { return }
+  Link { queue, previous, next } = @links[slot]
+  if previous == no_slot { @queues[queue].first = slot } else { @links[previous].next = slot }
+  if next == no_slot { @queues[queue].last = slot } else { @links[next].previous = slot }
+}
+
 // The claims are written in these terms.
 
 // The queue that a slot is in.
@@ -296,71 +175,6 @@ pub spec fn Queues.is_last_in(self, slot: Int, queue: Int) -> Bool {
   }
 }
 
-// The slot is in the queue, and ahead of `end`, which may be no_slot.
-spec fn Queues.is_ahead(self, slot: Int, end: Int, queue: Int) -> Bool {
-  @home(slot) == queue and (end == no_slot or @arrival(slot) < @arrival(end))
-}
-
-// `after` is `before`, and then the queue's slots in order.
-pub spec fn Queues.is_appended(self, queue: Int, before: [Slot], after: [Slot]) -> Bool {
-  @is_appended_up_to(queue, no_slot, before, after)
-}
-
-spec fn Queues.is_appended_up_to(
-  self,
-  queue: Int,
-  end: Int,
-  before: [Slot],
-  after: [Slot],
-) -> Bool {
-  before.size <= after.size
-    and (every i, slot in before { after[i] == slot })
-    and (every slot: Slot {
-      after.has(slot) == (before.has(slot) or @is_ahead(slot, end, queue))
-    })
-    and every j in before.size..after.size {
-      @is_ahead(after[j], end, queue)
-        and every i in before.size..j { @arrival(after[i]) < @arrival(after[j]) }
-    }
-}
-
-// The two queues have as many links between them as before, and so has each of the others.
-spec fn keeps_sizes(links: [Link], before: [Link], a: Int, b: Int) -> Bool {
-  number_in(links, a) + number_in(links, b) == number_in(before, a) + number_in(before, b)
-    and every other: QueueId {
-      other == a or other == b or number_in(links, other) == number_in(before, other)
-    }
-}
-
-// The slots below `end` that aren't in a queue, in order.
-pub spec fn Queues.slots_outside(self, queue: Int, end: Int) -> [Int] {
-  slots_outside(@links, queue, end)
-}
-
-spec fn slots_outside(links: [Link], queue: Int, end: Int) -> [Int] {
-  claim result.size == number_outside(links, queue, end)
-  claim every at, slot in result {
-    0 <= slot < end <= links.size
-      and links[slot].queue != queue
-      and number_outside(links, queue, slot) == at
-  }
-
-  claim end > links.size or every slot in 0..end {
-    links[slot].queue == queue or result.get(number_outside(links, queue, slot)) == slot
-  }
-
-  last = links.get(end - 1) else return []
-  earlier = slots_outside(links, queue, end - 1)
-  if last.queue == queue { earlier } else { earlier + [end - 1] }
-}
-
-spec fn number_outside(links: [Link], queue: Int, end: Int) -> Int {
-  claim 0 <= result <= max(end, 0)
-
-  last = links.get(end - 1) else return 0
-  number_outside(links, queue, end - 1) + Int(last.queue != queue)
-}
-
 spec fn number_in(links: [Link], queue: Int) -> Int { links.count(link => link.queue == queue) }
 
 // The number of slots in the queues before `end`.
@@ -368,25 +182,21 @@ pub spec fn Queues.number_before(self, end: Int) -> Int { number_before(@links, 
 
 spec fn number_before(links: [Link], end: Int) -> Int { links.count(link => link.queue < end) }
 
-spec fn is_covered(slot: Slot, new_slots: [Slot]) -> Bool {
-  slot == no_slot or slot < new_slots.size
-}
-
-pub spec fn Queues.has_removed(self, queue: Int, before: Queues) -> Bool {
-  kept = before.slots_outside(queue, before.slot_count())
-  @slot_count() == kept.size and every slot, was in kept { @keeps(slot, before, was) }
+pub spec fn Queues.has_removed(self, slot: Int, before: Queues) -> Bool {
+  @queue_count() == before.queue_count()
+    and @slot_count() == before.slot_count() - 1
+    and every other in 0..@slot_count() {
+      @keeps(other, before, if other == slot { @slot_count() } else { other })
+    }
 }
 
 spec fn History.with_arrival(self, slot: Int) -> History {
   History { now: @now + 1, arrivals: @arrivals.with_item_at(slot, @now) }
 }
 
-// A queue's slots all arrive again, in the same order.
-spec fn Queues.history_after_moving(self, queue: Int) -> History {
-  now = @history.now
-  arrivals = range_list(0, @slot_count())
-    .map(slot => @arrival(slot) + if @home(slot) == queue { now } else { 0 })
-  History { now: 2 * now, arrivals }
+spec fn History.swap_removed(self, slot: Int) -> History {
+  last = @arrivals.last() else return self
+  History { now: @now, arrivals: @arrivals.with_item_at(slot, last)[..@arrivals.size - 1] }
 }
 
 pub spec fn Queues.is_valid(self) -> Bool { @is_valid_without(no_slot) }
@@ -394,7 +204,6 @@ pub spec fn Queues.is_valid(self) -> Bool { @is_valid_without(no_slot) }
 // All is in order, except that one slot may be loose: no queue counts it, and nothing links to it.
 spec fn Queues.is_valid_without(self, loose: Int) -> Bool {
   @links.size <= no_slot
-    and @history.now >= 0
     and @history.arrivals.size == @links.size
     and (every slot in 0..@links.size { slot == loose or @is_linked(slot, loose) })
     and (every queue in 0..@queues.size { @has_true_ends(queue, loose) })
@@ -412,7 +221,7 @@ spec fn Queues.is_valid_without(self, loose: Int) -> Bool {
 spec fn Queues.is_linked(self, slot: Int, loose: Int) -> Bool {
   Link { queue, previous, next } = @links.get(slot) else return false
   Queue { first, last, .. } = @queues.get(queue) else return false
-  0 <= @arrival(slot) < @history.now
+  @arrival(slot) < @history.now
     and first != no_slot
     and @arrival(first) <= @arrival(slot)
     and last != no_slot

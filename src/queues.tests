@@ -14,11 +14,7 @@ fn Queues.slots(self, queue: QueueId) -> List<Slot> {
 type SmallQueue = u32 where it < 3
 
 // A step's u8 picks one of the slots that there are.
-type Step =
-  | push(SmallQueue)
-  | move(u8, SmallQueue)
-  | move_all(SmallQueue, SmallQueue)
-  | remove_all(SmallQueue)
+type Step = push(SmallQueue) | move(u8, SmallQueue) | remove(u8)
 
 test "the queues agree with plain lists" (start: List<SmallQueue>, steps: List<Step>) {
   var queues = Queues.new(), model = List.filled(3, List<Slot>())
@@ -36,18 +32,12 @@ test "the queues agree with plain lists" (start: List<SmallQueue>, steps: List<S
         for edit line in model { line.retain(other => other != slot) }
         model[queue].push(slot)
       }
-      :move_all(from, to) => if from != to and not model[from].is_empty() {
-        var moved = List<Slot>()
-        queues.move_all(from, to, edit moved)
-        line = model[from].take()
-        expect moved == line
-        model[to].append(line)
-      }
-      :remove_all(queue) => {
-        queues.remove_all(queue)
-        gone = model[queue].take()
+      :remove(pick) => if total > 0 {
+        slot = Slot(Int(pick) % total)
+        queues.swap_remove(slot)
         for edit line in model {
-          for edit slot in line { slot -= Slot(gone.count(other => other < slot)) }
+          line.retain(other => other != slot)
+          if line.find(Slot(total - 1)) is some(at) { line[at] = slot }
         }
       }
     }

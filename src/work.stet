@@ -12,6 +12,5 @@ pub spec fn visits() -> Int {
     + Queues.first.calls.size
     + Queues.size.calls.size
     + Queues.queue_of.calls.size
-    + Queues.is_outside.calls.size
     + Queues.next.calls.size
 }
