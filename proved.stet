@@ -86,6 +86,13 @@ pub fn lower(edit tally: Tally<Text>, amount: Amount) -> List<Text> {
   tally.lower_all(amount)
 }
 
+// Only a tally that's growing may stop to move its storage, so losing a key or a bucket never does.
+pub fn let_go(edit tally: Tally<Text>, key: Text) {
+  claim never allocates
+
+  tally.remove(key)
+}
+
 pub type Change = increment(Text) | decrement(Text) | remove(Text) | lower_all(Amount)
 
 // No change hangs, and none panics before the tally is at a limit. Only a step up counts toward the
