@@ -18,12 +18,18 @@ type Level = Int where it >= 0
 // A rung's count is its level less the ground's, so raising the ground lowers every count.
 type Rung { level: Level, lower: BucketId, higher: BucketId }
 
-pub type Ladder { rungs: List<Rung>, closed: List<BucketId> } where rungs.size > 0
+// The closed buckets form a stack that takes no memory of its own. Each one's `higher` leads to the
+// one that closed before it, or else to the ground. `closed` lists them, for the proofs.
+pub type Ladder {
+  rungs: List<Rung>,
+  last_closed: BucketId = ground,
+  closed: ProofOnly<List<BucketId>> = proof_only([]),
+} where rungs.size > 0
 
 pub fn Ladder.new() -> Ladder {
   claim result.is_valid() and result.capacity() == 1 and result.top_level() == 0
 
-  Ladder { rungs: [Rung { level: 0, lower: ground, higher: ground }], closed: [] }
+  Ladder { rungs: [Rung { level: 0, lower: ground, higher: ground }] }
 }
 
 pub fn Ladder.count(self, bucket: BucketId) -> Int {
@@ -106,8 +112,16 @@ pub fn Ladder.open_above(edit self, lower: BucketId, count: Int) -> BucketId {
 
   higher = @rungs[lower].higher
   rung = Rung { level: @level_for(count), lower, higher }
-  bucket = @closed.pop() else { BucketId.of(@rungs.size) else too_many_steps() }
-  if bucket == @rungs.size { @rungs.push(rung) } else { @rungs[bucket] = rung }
+  var bucket = @last_closed
+  if bucket == ground {
+    bucket = BucketId.of(@rungs.size) else too_many_steps()
+    @rungs.push(rung)
+  } else {
+    @last_closed = @rungs[bucket].higher
+    @closed = proof_only(@closed[..@closed.size - 1])
+    @rungs[bucket] = rung
+  }
+
   @rungs[lower].higher = bucket
   @rungs[higher].lower = bucket
   bucket
@@ -122,7 +136,9 @@ pub fn Ladder.close(edit self, bucket: BucketId) {
   Rung { lower, higher, .. } = @rungs[bucket]
   @rungs[lower].higher = higher
   @rungs[higher].lower = lower
-  @closed.push(bucket)
+  @rungs[bucket].higher = @last_closed
+  @last_closed = bucket
+  @closed = proof_only(@closed + [bucket])
 }
 
 // Gives a bucket another count, which has to be between its neighbors' too.
@@ -203,6 +219,8 @@ pub spec fn Ladder.is_valid(self) -> Bool {
   @is_open(ground)
     and @rungs.size <= 1 << 32
     and (every bucket in @closed { bucket < @rungs.size })
+    and @last_closed == @closed_before(@closed.size)
+    and (every at, bucket in @closed { @rungs[bucket].higher == @closed_before(at) })
     and (every j in 0..@closed.size {
       every i in 0..j { @closed[i] != @closed[j] }
     })
@@ -215,6 +233,8 @@ pub spec fn Ladder.is_valid(self) -> Bool {
       }
     }
 }
+
+spec fn Ladder.closed_before(self, at: Int) -> Int { @closed.get(at - 1) else ground }
 
 // The bucket's neighbors link back to it, and its count is between theirs.
 spec fn Ladder.is_linked(self, bucket: Int) -> Bool {

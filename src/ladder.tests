@@ -37,6 +37,14 @@ test "a closed bucket leaves the ring, and its number is used again" {
   expect ladder.counts() == rest + [7]
 }
 
+test "every closed bucket is used again before a new one" {
+  var ladder = Ladder.new()
+  buckets = [3, 2, 1].map(count => ladder.open_above(ground, count))
+  for bucket in buckets { ladder.close(bucket) }
+  expect [8, 7, 6, 5].map(count => ladder.open_above(ground, count)) == [3, 2, 1, 4]
+  expect ladder.counts() == [5, 6, 7, 8]
+}
+
 test "a count that the levels can't hold panics, and doesn't wrap around" {
   sim.allow_panics(1)
   var ladder = Ladder.new()
