@@ -50,6 +50,7 @@ pub fn Tally.is_empty(self) -> Bool {
   claim result == every key: K { @count(key) == 0 }
   claim visits() <= 1
 
+  prove @keys.is_empty() or @count(@keys.key_at(0)) > 0
   @keys.is_empty()
 }
 
@@ -135,6 +136,12 @@ pub fn Tally.lower_all(edit self, amount: Amount = 1) -> List<K> {
     decreases @keys.size
 
     key: K = @keys.key_at(slot)
+
+    // The key that's first now was ahead of these on entry too. Saying so makes the proof quick.
+    prove every other: K {
+      other == key or @count(other) == 0 or (old self).ranks_before(key, other)
+    }
+
     @counts.swap_remove(slot)
     @keys.swap_remove(key)
     ran_out.push(key)
