@@ -69,7 +69,7 @@ fn measure(key_count: Int) {
   Console.print("  {lower_ns} ns for each call of lower_all and each key that ran out")
 }
 
-// Each key steps up once, later steps down and never comes back, so keeping it at zero can't pay.
+// Each key steps up once, later steps down and never comes back, so every step changes the Map.
 fn measure_turnover(key_count: Int) {
   var tally = Tally<Int>.new()
   step_ns = time_each(

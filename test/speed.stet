@@ -29,7 +29,7 @@ fn Subject.new(buckets: Int, crowd: Int) -> Subject {
     for _ in 0..=floor { tally.increment(key) }
   }
 
-  // These leave as many closed buckets as open ones, and too few keys at zero to call for a sweep.
+  // These leave as many closed buckets as open ones, and spare room for keys.
   unused = 2 * buckets + crowd / 2 + 1
   for key in buckets + 1..unused {
     count = if key <= 2 * buckets { floor + 2 * (key - buckets) + 1 } else { 1 }

@@ -1,27 +1,23 @@
-// Times each step up while keys turn over and never come back, to show how long a sweep's pause is
-// and how often it comes. The tally has stopped growing before the timing starts.
+// Times each step while keys turn over and never come back, and prints the longest. The tally has
+// stopped growing before the timing starts. A busy machine adds pauses of its own.
 
 import tally { Tally }
 
 // In each round, every key is replaced once.
-const warm_up_rounds = 4
-const rounds = 8
+const rounds = 5
 
 fn measure<K: Key + Copy + Owned>(kind: Str, size: Int, key_for: fn(Int) -> K) {
-  // A step that takes 4 ns for each key is far slower than any that doesn't visit them all.
-  threshold = 1us * size / 250
-  var tally = Tally<K>.new(), pauses = List<Duration>()
-  for number in 0..(warm_up_rounds + rounds) * size {
-    key = key_for(number)
+  var tally = Tally<K>.new(), longest = 0s
+  for number in 0..size { tally.increment(key_for(number)) }
+  for number in size..(1 + rounds) * size {
+    (leaving, coming) = (key_for(number - size), key_for(number))
     start = Clock.monotonic()
-    tally.increment(key)
-    taken = Clock.monotonic() - start
-    if number >= warm_up_rounds * size and taken > threshold { pauses.push(taken) }
-    tally.decrement(key_for(number - size))
+    tally.decrement(leaving)
+    tally.increment(coming)
+    longest = max(longest, Clock.monotonic() - start)
   }
 
-  Console.print("{size.with_commas()} {kind} keys, in {(rounds * size).with_commas()} steps up:")
-  Console.print("  {pauses.size} took over {threshold}: {pauses.map(pause => "{pause}").join(" ")}")
+  Console.print("{size.with_commas()} {kind} keys: the longest replacement took {longest}")
 }
 
 fn main() {
