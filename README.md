@@ -28,7 +28,7 @@ demo/main.stet is a longer example. Build it with `stet build demo/main.stet -o 
 
 ## Calls
 A key can be anything that a Map can have as its key, if it can be copied and borrows nothing. A
-tally shows only the keys whose count is above zero.
+tally holds only the keys whose count is above zero.
 
 | Call | What it does | Time |
 |-|-|-|
@@ -49,13 +49,10 @@ tally shows only the keys whose count is above zero.
 - If one key is far ahead of the rest, `keys_at` and `size_at` walk up from the lowest, even for the
   runners-up. To read the top few counts, use `descending()`.
 - Passing a Str for a Text key copies it for the call. Passing a Text doesn't.
-- The times are expected and amortized, as a Map's are. A tally keeps its memory when keys leave.
-- A key that reaches zero isn't freed at once, even by `remove`, and stays for good if no new key
-  comes. Now and then, a step up for a new key sweeps such keys out. So a tally holds at most twice
-  as many keys as it has ever counted at once, plus 16.
-- **That step pauses for as long as it takes to visit every key,** which is tens of milliseconds for
-  a million. Sweeps go on in a tally that has stopped growing, for as long as new keys replace old
-  ones. See Pauses, below.
+- The times are expected, as a Map's are, and hold for each single call. The exception is that a
+  step may pause to grow the tally's tables, when it holds more keys or buckets than it ever has.
+- A key is freed by the call in which it leaves, and the tables keep their size. The list that
+  `lower_all` returns is yours.
 
 ## Speed
 bench/server/main.stet opens and closes twenty million connections. It reads the extremes and the
@@ -64,27 +61,15 @@ its times for each step, on a shared machine where they drift by a quarter.
 
 | Server | Text keys | Int keys |
 |-|-|-|
-| A million clients, and two million connections open | 280 ns | 150 ns |
-| A thousand clients, and five thousand connections open | 40 ns | 30 ns |
+| A million clients, and two million connections open | 460 ns | 250 ns |
+| A thousand clients, and five thousand connections open | 50 ns | 40 ns |
 
-On the large server, about three quarters of that goes to waiting for memory, as the caller fetches
-its key and the Map finds it. bench/main.stet times other sizes beside a plain Map, and keys that
-never come back. Build either with `stet build FILE -o tmp/bench`.
+bench/main.stet times other sizes beside a plain Map, and keys that never come back. There, lowering
+takes about 70 ns for each key that runs out of a hundred thousand, and 200 ns out of a million.
 
-### Pauses
-If keys never come back, a steady tally is swept about once each time that they've all been
-replaced. A sweep may shrink the Map's table, and then a later step pauses to grow it again. These
-are the times of those two steps in bench/pauses/main.stet. In another run, the longest pause with a
-million text keys was 70 ms.
-
-| Keys counted | A sweep comes after | Sweep, Text keys | Sweep, Int keys | Growing again |
-|-|-|-|-|-|
-| 10,000 | every 10,000 new keys | 0.1 to 0.2 ms | 0.1 ms | Too short to see |
-| 100,000 | every 100,000 | 2 to 3 ms | 1 to 2 ms | 0.4 to 1.4 ms |
-| 1,000,000 | every million | 30 to 45 ms | 20 to 30 ms | 10 to 25 ms |
-
-The pause depends on the keys that are held, including those at zero. So the first sweep after a
-crowd has left is a long one, however few keys remain. Only a new key can cause either pause.
+bench/pauses/main.stet replaces a million text keys, five million times. The longest replacement
+takes 0.2 to 0.7 ms, and test/pauses.stet finds no slow step that recurs from run to run. Build a
+benchmark with `stet build FILE -o tmp/bench`.
 
 ## What's proved
 - A step changes its key's count by exactly one, but never below zero, and `remove` makes it zero.
@@ -97,40 +82,41 @@ crowd has left is a long one, however few keys remain. Only a new key can cause 
 - `lower_all` returns exactly the keys that ran out, once each and in order. It lowers the rest by
   the amount, and keeps their order.
 - `size` is the number of keys whose count is above zero, and `is_empty` is true if there are none.
-- A tally holds at most twice as many keys as it has ever counted at once, plus 16. Keys at zero
-  never keep a new one out of a full Map.
+- A tally holds exactly the keys whose count is above zero. It has room for no more buckets than the
+  most keys that it has counted at once.
 - No call hangs. Unless `amount` is negative, none panics before the tally has taken 2^63 - 1 steps
   up, or has counted 2^32 - 1 keys at once.
 
 These limits on work are proved too:
-- Apart from a sweep, a step or a `remove` looks at buckets and links at most ten times. Reading a
-  count, the size, an extreme, or an iterator's next key or bucket takes at most four looks.
-- `lower_all` takes at most four looks for each key that it returns, and four more. It never sweeps.
+- Every step and every `remove` looks at buckets and links at most ten times. Reading a count, the
+  size, an extreme, or an iterator's next key or bucket takes at most four looks.
+- `lower_all` takes at most four looks for each key that it returns, and four more.
 - `keys_at` and `size_at` take at most two looks for each count between theirs and the nearer
   extreme, and ten more.
-- Only a step up for a new key sweeps, and it forgets every key at zero. Unless the Map is full,
-  it waits until there's such a key for every 16 keys and buckets. A step adds one key at most, so
-  the steps pay for the sweeps.
+- `remove` never allocates, so it never stops to grow a table.
 
 **Where the proofs stop.** They're checked for Text keys, and most for Int keys too. The buckets and
 links don't depend on the key's type. They assume that std's Map and List are right, and that memory
 doesn't run out. A look is one of the calls that src/work.stet lists. So the limits on work leave
-out a sweep's own loops, what the Map does, copying a key, growing a list, and any loop in
-src/ladder.stet or src/queues.stet that doesn't make those calls.
+out what the Map does, copying or freeing a key, growing a list, and any loop in src/ladder.stet or
+src/queues.stet that doesn't make those calls.
 
 **Only tested:**
 - That calls really take constant time. test/speed.stet times steps, reads and lowering beside 3,000
   buckets and 20,000 tied keys, after 3,000 other buckets have closed and 13,000 keys have left.
-  tests/large.tests would run out of time if sweeps were too slow. The times and pauses above were
-  measured by hand.
-- That a program which imports the package can be released. slow/importer.sh releases and runs the
-  example above, and every call with a key type of its own. It takes over a minute, so the gate
-  doesn't run it. Run `sh slow/importer.sh` after any change to the code or its claims.
+  The times above were measured by hand.
+- That no step pauses in a tally that has stopped growing. test/pauses.stet times each one while a
+  million keys are replaced, and while smaller tallies drain and fill again.
+- That a key's memory is really freed. test/memory.stet fills and empties ten tallies, each with
+  40 MB of keys, and has to stay under 100 MB. It peaks at 54 MB.
+- That a program which imports the package can be released. test/importer.sh releases and runs the
+  example above, on a copy of the package without the `must` lines in src/. slow/importer.sh adds
+  the whole package, and also makes every call with a key type of its own. It takes over a minute,
+  so the gate doesn't run it. Run `sh slow/importer.sh` after any change to the code or its claims.
 
 The tests also compare every call with a plain list, on all short runs and on long random ones, and
-compare a server's load with a plain Map. They reach the sweep for a full Map with a small capacity.
+compare a server's load with a plain Map.
 
 **Checked at run time:** a negative `amount` panics, and so does a count that overflows, which takes
-about 2^63 steps up. A tally has room for 2^32 - 1 keys, as a Map does. Near that limit, any new key
-may cause a sweep. A program that says `must not panic` can't call `increment`, but one that says
-`must only panic explicitly` can.
+about 2^63 steps up. A tally has room for 2^32 - 1 keys, as a Map does. A program that says
+`must not panic` can't call `increment`, but one that says `must only panic explicitly` can.
