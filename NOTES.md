@@ -1,7 +1,8 @@
 # Notes
 
 ## Open questions about the spec
-None.
+- Should a raise, batch or merge that passes the limit of 2^32 - 1 keys be refused? The ticket says
+  only that the limit stays, so for now it panics, as a step up does.
 
 ## Rules that must always hold
 1. A step changes that key's count by exactly one, and nobody else's.
@@ -17,6 +18,18 @@ None.
 7. A tally holds exactly the keys whose count is above zero. A key's own memory is freed by the call
    in which it leaves, though the tally's tables may keep their size.
 8. A program that imports the package can be released.
+9. Raising or lowering a key by an amount leaves the tally as that many steps would. A batch leaves
+   it as raising each entry in the list's order would, and a merge is a batch of the other's
+   standings.
+10. A raise, batch or merge happens exactly and in full, or is refused and changes nothing. It's
+    refused only if a count would pass 2^63 - 1, or a batch has a negative amount.
+11. A tally restored from its standings answers every later call as the original would, ties
+    included.
+12. Any count up to 2^63 - 1 can be held, however much has been raised and lowered before. A step up
+    panics on overflow only if that key's count is already 2^63 - 1.
+13. Raising or lowering a key walks only the buckets between its old count and its new one. A batch
+    or a merge takes about as long as sorting its entries, plus one walk through the buckets. None
+    visits a key that it doesn't name. The standings take constant time for each key read.
 
 ## Other rules
 - `lower_all` lowers by one unless it's given another amount, and a key whose count would pass zero
@@ -26,5 +39,9 @@ None.
 - A program under `must not panic` needn't be able to call `increment`.
 - Lowering all counts isn't a step, so it doesn't change the order of tied keys. A key that steps
   to their count afterward goes behind them.
-- A key that leaves and comes back starts at one, at the end of the line.
+- A key that leaves and comes back starts from zero, and goes to the end of the line.
 - Nobody is at a count of zero or below, so `keys_at` and `size_at` find no keys there.
+- Lowering a key that isn't counted returns none, even by zero, and panics if the amount is negative.
+- In a batch, a key's place among its ties comes from its last entry with an amount above zero.
+- A refused merge gives a position too, which is in the other tally's standings.
+- A tally can be merged into itself, which doubles every count.
