@@ -1,7 +1,8 @@
 // Laws about several calls, each written as a function that makes them. This file is only here for
 // its proofs, and the package's users can't import it.
 
-import ./src/ladder { too_many_steps }
+import ./src/counts { count_too_high }
+import ./src/ladder { too_many_keys }
 import ./tally { Amount, Buckets, Keys, Tally }
 
 // Going through the buckets meets each count in use once, from the lowest up, and no other count.
@@ -95,12 +96,14 @@ pub fn let_go(edit tally: Tally<Text>, key: Text) {
 
 pub type Change = increment(Text) | decrement(Text) | remove(Text) | lower_all(Amount)
 
-// No change hangs, and none panics before the tally is at a limit. Only a step up counts toward the
-// limit on steps, however far the counts have been lowered.
+// No change hangs. None panics, except at the limit on keys, or to step up from the largest count.
 pub fn change_in_any_way(edit tally: Tally<Text>, change: Change) {
-  claim never panics except [too_many_steps]
-  claim before too_many_steps() { (old tally).is_at_a_limit() }
-  claim tally.fewest_steps_up() <= old tally.fewest_steps_up() + Int(change is :increment(_))
+  claim never panics except [count_too_high, too_many_keys]
+  claim before count_too_high() {
+    change is :increment(key) and (old tally).count(key) == (1 << 63) - 1
+  }
+
+  claim before too_many_keys() { (old tally).has_been_full() }
   claim terminates
 
   match change {

@@ -33,7 +33,6 @@ pub type Tally<K: Key + Copy + Owned> {
 pub fn Tally.new() -> Tally<K> {
   claim every key: K { result.count(key) == 0 }
   claim every most: Size { result.is_sized_for(most) }
-  claim result.fewest_steps_up() == 0
 
   Tally { keys: Map(), counts: Counts.new() }
 }
@@ -64,7 +63,7 @@ pub fn Tally.count(self, key: K) -> Int {
   @counts.count(Slot(position))
 }
 
-// Adds one to a key's count, and returns the new count.
+// Adds one to a key's count, and returns the new count. It panics if that would pass 2^63 - 1.
 pub fn Tally.increment(edit self, key: K) -> ignorable Int {
   claim result == (old self).count(key) + 1 and @count(key) == result
   claim every other: K { other == key or @keeps(other, old self) }
@@ -121,7 +120,6 @@ pub fn Tally.lower_all(edit self, amount: Amount = 1) -> List<K> {
   while @counts.first_up_to(amount) is some(slot) {
     invariant @counts.is_valid() and @counts.size() == @keys.size
     invariant @counts.bucket_room() == old @counts.bucket_room()
-    invariant @counts.ladder.top_level() <= old @counts.ladder.top_level()
     invariant every key: K {
       if ran_out.has(key) { @count(key) == 0 } else { @keeps(key, old self) }
     }
@@ -368,13 +366,8 @@ pub spec fn Tally.is_sized_for(self, most: Int) -> Bool {
   @keys.size <= most and @counts.bucket_room() <= most
 }
 
-// The tally has taken at least this many steps up, as `change_in_any_way` in proved.stet shows.
-pub spec fn Tally.fewest_steps_up(self) -> Int { @counts.ladder.top_level() }
-
-// It has taken 2^63 - 1 steps up, or has counted 2^32 - 1 keys at once.
-pub spec fn Tally.is_at_a_limit(self) -> Bool {
-  @fewest_steps_up() >= (1 << 63) - 1 or not @is_sized_for((1 << 32) - 2)
-}
+// It has counted 2^32 - 1 keys at once.
+pub spec fn Tally.has_been_full(self) -> Bool { not @is_sized_for((1 << 32) - 2) }
 
 // When a key reached its count. It only means something beside the arrival of a tied key.
 pub spec fn Tally.arrival(self, key: K) -> Int {

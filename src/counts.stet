@@ -3,7 +3,7 @@
 
 must only panic explicitly
 
-import ./ladder { BucketId, Ladder, ground, too_many_steps }
+import ./ladder { BucketId, Ladder, ground, too_many_keys }
 import ./queues { Queues, Slot, is_alone_or_not, no_slot, queues_have_slots, size_is_zero_if_empty }
 
 pub type Counts { pub readonly ladder: Ladder, pub readonly queues: Queues }
@@ -29,8 +29,7 @@ pub inline fn Counts.push(edit self) {
   claim @is_last_at(old @size(), 1)
   claim every slot in 0..old @size() { @keeps(slot, old self, slot) }
   claim @bucket_room() <= max(old @bucket_room(), @size())
-  claim @ladder.top_level() <= old @ladder.top_level() + 1
-  claim before too_many_steps() { (old @ladder).is_full() }
+  claim before too_many_keys() { (old @ladder).is_full() }
 
   lowest = @ladder.lowest()
   bucket = if @ladder.count(lowest) == 1 { lowest } else { @open_above(ground, 1) }
@@ -45,11 +44,11 @@ pub inline fn Counts.step_up(edit self, slot: Slot) -> Int {
   claim result == (old self).count_of(slot) + 1 and @is_last_at(slot, result)
   claim every other in 0..@size() { other == slot or @keeps(other, old self, other) }
   claim @bucket_room() <= max(old @bucket_room(), @size())
-  claim @ladder.top_level() <= old @ladder.top_level() + 1
-  claim before too_many_steps() { (old @ladder).is_full() }
+  claim before too_many_keys() { (old @ladder).is_full() }
+  claim before count_too_high() { (old self).count_of(slot) == Int.max_value() }
 
   bucket = @queues.queue_of(slot)
-  count = @ladder.count(bucket).checked_add(1) else too_many_steps()
+  count = @ladder.count(bucket).checked_add(1) else count_too_high()
   @slide(slot, count, @ladder.higher(bucket), bucket)
   count
 }
@@ -67,8 +66,7 @@ pub inline fn Counts.step_down(edit self, slot: Slot) -> Int {
   }
 
   claim @bucket_room() <= max(old @bucket_room(), @size())
-  claim @ladder.top_level() <= old @ladder.top_level()
-  claim before too_many_steps() { (old @ladder).is_full() }
+  claim before too_many_keys() { (old @ladder).is_full() }
 
   bucket = @queues.queue_of(slot)
   count = @ladder.count(bucket) - 1
@@ -81,7 +79,6 @@ pub inline fn Counts.step_down(edit self, slot: Slot) -> Int {
 pub fn Counts.swap_remove(edit self, slot: Slot) {
   proved require @is_valid() and slot < @size()
   claim @is_valid() and @has_removed(slot, old self) and @bucket_room() == old @bucket_room()
-  claim @ladder.top_level() <= old @ladder.top_level()
 
   bucket = @queues.queue_of(slot)
   @queues.swap_remove(slot)
@@ -110,7 +107,6 @@ pub fn Counts.lower_all(edit self, amount: Int) {
   proved require every slot in 0..@size() { @count_of(slot) > amount }
   claim @is_valid() and identical(@queues, old @queues) and @bucket_room() == old @bucket_room()
   claim every slot in 0..@size() { @count_of(slot) == (old self).count_of(slot) - amount }
-  claim @ladder.top_level() == old @ladder.top_level()
 
   @ladder.lower_all(amount)
 }
@@ -166,6 +162,8 @@ fn Counts.open_above(edit self, lower: BucketId, count: Int) -> BucketId {
   if bucket == @queues.queue_count() { @queues.add_queue() }
   bucket
 }
+
+pub fn count_too_high() -> never { panic("a count can't step up past 2^63 - 1") }
 
 // The claims are written in these terms.
 

@@ -13,10 +13,10 @@ pub type BucketId = u32
 // so no link is ever missing.
 pub const ground: BucketId = 0
 
-type Level = Int where it >= 0
-
-// A rung's count is its level less the ground's, so raising the ground lowers every count.
-type Rung { level: Level, lower: BucketId, higher: BucketId }
+// A rung's count is its level less the ground's, so raising the ground lowers every count. The
+// ground can rise without end, so levels wrap around. Their differences are still exact, since
+// every count fits in an Int.
+type Rung { level: Int, lower: BucketId, higher: BucketId }
 
 // The closed buckets form a stack that takes no memory of its own. Each one's `higher` leads to the
 // one that closed before it, or else to the ground. `closed` lists them, for the proofs.
@@ -27,7 +27,7 @@ pub type Ladder {
 } where rungs.size > 0
 
 pub fn Ladder.new() -> Ladder {
-  claim result.is_valid() and result.capacity() == 1 and result.top_level() == 0
+  claim result.is_valid() and result.capacity() == 1
 
   Ladder { rungs: [Rung { level: 0, lower: ground, higher: ground }] }
 }
@@ -36,7 +36,7 @@ pub fn Ladder.count(self, bucket: BucketId) -> Int {
   proved require @is_valid() and @is_open(bucket)
   claim result == @count_of(bucket)
 
-  @rungs[bucket].level - @rungs[ground].level
+  @rungs[bucket].level -% @rungs[ground].level
 }
 
 // Returns the next bucket up. After the highest comes the ground, and after that the lowest.
@@ -105,16 +105,13 @@ pub fn Ladder.open_above(edit self, lower: BucketId, count: Int) -> BucketId {
   claim not (old self).is_open(result) and @keeps_all_but(old self, result)
   claim @capacity() == max(old @capacity(), result + 1) and result <= old @capacity()
   claim @capacity() == old @capacity() or @is_all_open()
-  claim @top_level() == max(old @top_level(), (old self).level_of(count))
-  claim before too_many_steps() {
-    (old self).level_of(count) > Int.max_value() or old @capacity() == 1 << 32
-  }
+  claim before too_many_keys() { (old self).is_full() }
 
   higher = @rungs[lower].higher
   rung = Rung { level: @level_for(count), lower, higher }
   var bucket = @last_closed
   if bucket == ground {
-    bucket = BucketId.of(@rungs.size) else too_many_steps()
+    bucket = BucketId.of(@rungs.size) else too_many_keys()
     @rungs.push(rung)
   } else {
     @last_closed = @rungs[bucket].higher
@@ -131,7 +128,6 @@ pub fn Ladder.close(edit self, bucket: BucketId) {
   proved require @is_valid() and @is_open(bucket) and bucket != ground
   claim @is_valid() and not @is_open(bucket)
   claim @keeps_all_but(old self, bucket) and @capacity() == old @capacity()
-  claim @top_level() <= old @top_level()
 
   Rung { lower, higher, .. } = @rungs[bucket]
   @rungs[lower].higher = higher
@@ -147,8 +143,6 @@ pub fn Ladder.relabel(edit self, bucket: BucketId, count: Int) {
   proved require @fits_between(@lower(bucket), count, @higher(bucket))
   claim @is_valid() and @is_open(bucket) and @count_of(bucket) == count
   claim @keeps_all_but(old self, bucket) and @capacity() == old @capacity()
-  claim @top_level() <= max(old @top_level(), (old self).level_of(count))
-  claim before too_many_steps() { (old self).level_of(count) > Int.max_value() }
 
   @rungs[bucket].level = @level_for(count)
 }
@@ -157,25 +151,19 @@ pub fn Ladder.relabel(edit self, bucket: BucketId, count: Int) {
 pub fn Ladder.lower_all(edit self, amount: Int) {
   proved require @is_valid() and amount >= 0
   proved require @lowest() == ground or amount < @count_of(@lowest())
-  claim @is_valid() and @capacity() == old @capacity() and @top_level() == old @top_level()
+  claim @is_valid() and @capacity() == old @capacity()
   claim every bucket in 1..@capacity() {
     @is_open(bucket) == (old self).is_open(bucket)
       and if @is_open(bucket) { @count_of(bucket) == (old self).count_of(bucket) - amount }
   }
 
-  // The ground only rises while there's a rung above it, so no amount can make a level overflow.
-  if @lowest() != ground { @rungs[ground].level += amount }
+  @rungs[ground].level = @level_for(amount)
 }
 
-fn Ladder.level_for(self, count: Int) -> Int {
-  proved require @is_valid()
+fn Ladder.level_for(self, count: Int) -> Int { @rungs[ground].level +% count }
 
-  @rungs[ground].level.checked_add(count) else too_many_steps()
-}
-
-// Only a step up raises the top level, and by one. So it takes about 2^63 of them for a level to
-// overflow, or for 2^32 different counts to be in use at once.
-pub fn too_many_steps() -> never { panic("a tally can't count 2^63 steps up") }
+// Each bucket has a key, so the buckets' numbers last as long as there's room for keys.
+pub fn too_many_keys() -> never { panic("a tally can't hold 2^32 keys") }
 
 // The claims are written in these terms.
 
@@ -186,21 +174,19 @@ pub spec fn Ladder.is_open(self, bucket: Int) -> Bool {
   0 <= bucket < @rungs.size and every other in @closed { other != bucket }
 }
 
-// The level that a count would have.
-pub spec fn Ladder.level_of(self, count: Int) -> Int { @rungs[ground].level + count }
-
-// The highest level that's in use, which is the first that would overflow.
-pub spec fn Ladder.top_level(self) -> Int { @level_of(@count_of(@highest())) }
-
-// There's no level or no bucket number to spare.
-pub spec fn Ladder.is_full(self) -> Bool {
-  @top_level() == Int.max_value() or @capacity() == 1 << 32
-}
+// Every bucket number has been used.
+pub spec fn Ladder.is_full(self) -> Bool { @capacity() == 1 << 32 }
 
 pub spec fn Ladder.is_all_open(self) -> Bool { @closed.is_empty() }
 
 pub spec fn Ladder.count_of(self, bucket: Int) -> Int {
-  if 0 <= bucket < @rungs.size { @rungs[bucket].level - @rungs[ground].level } else { 0 }
+  if 0 <= bucket < @rungs.size { wrapped(@rungs[bucket].level - @rungs[ground].level) } else { 0 }
+}
+
+// The difference between two levels, brought into an Int's range.
+spec fn wrapped(difference: Int) -> Int {
+  if difference < Int.min_value() { return difference + (1 << 64) }
+  if difference > Int.max_value() { difference - (1 << 64) } else { difference }
 }
 
 pub spec fn Ladder.fits_between(self, lower: Int, count: Int, higher: Int) -> Bool {

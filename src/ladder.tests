@@ -1,6 +1,3 @@
-import sim
-import tasks
-
 // Returns the counts from the lowest up, and checks that the links down give the same.
 fn Ladder.counts(self) -> List<Int> {
   var upward = List<Int>(), downward = List<Int>(), up = @higher(ground), down = @lower(ground)
@@ -45,15 +42,16 @@ test "every closed bucket is used again before a new one" {
   expect ladder.counts() == [5, 6, 7, 8]
 }
 
-test "a count that the levels can't hold panics, and doesn't wrap around" {
-  sim.allow_panics(1)
+test "the largest count fits, however far the ground has risen" {
   var ladder = Ladder.new()
   top = ladder.open_above(ground, Int.max_value())
-  ladder.lower_all(1)
-  expect ladder.counts() == [Int.max_value() - 1]
-  expect tasks.isolated(() => {
-    var raised = copy ladder
-    raised.relabel(top, Int.max_value())
-    raised.counts()
-  }) fails tasks.StopReport { reason: :panic, .. }
+  amount = each(1, 1 << 62, Int.max_value() - 1)
+  for _ in 0..9 {
+    ladder.lower_all(amount)
+    expect ladder.counts() == [Int.max_value() - amount]
+    ladder.relabel(top, Int.max_value())
+    bottom = ladder.open_above(ground, 1)
+    expect ladder.counts() == [1, Int.max_value()] and ladder.find(Int.max_value()) == top
+    ladder.close(bottom)
+  }
 }
