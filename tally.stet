@@ -12,8 +12,11 @@ import ./src/ladder { BucketId, ground }
 import ./src/queues { Slot, no_slot }
 import ./src/work { visits }
 
-// How far to lower every count.
+// How far to raise or lower a count.
 pub type Amount = Int where it >= 0
+
+// Why a raise was refused: the count would have passed 2^63 - 1.
+pub data TooHigh {}
 
 // Counts keys. It holds only those whose count is above zero.
 pub type Tally<K: Key + Copy + Owned> {
@@ -88,6 +91,47 @@ pub fn Tally.decrement(edit self, key: K) -> ignorable Int? {
 
   count = @counts.step_down(Slot(try @keys.position(key)))
   if count == 0 { @keys.swap_remove(key) }
+  count
+}
+
+// Raises a key's count as that many steps up would, and returns the new count. It walks the buckets
+// between the old count and the new one.
+pub fn Tally.raise(edit self, key: K, amount: Amount) -> ignorable Int fails TooHigh {
+  claim fails == ((old self).count(key) + amount > Int.max_value())
+  claim if fails or amount == 0 { identical(self, old self) }
+  claim if succeeds {
+    result == (old self).count(key) + amount and @count(key) == result
+  }
+
+  claim every other: K { other == key or @keeps(other, old self) }
+  claim fails or amount == 0 or @is_last_of_its_ties(key)
+
+  bucket = @bucket_of(key)
+  count = @counts.ladder.count(bucket).checked_add(amount) else fail TooHigh {}
+  if amount > 0 { @place(key, count, bucket) }
+  count
+}
+
+// Lowers a key's count as that many steps down would, and returns the new count. At zero, the key
+// leaves the tally. If it wasn't there, this changes nothing and returns none. It walks the buckets
+// between the old count and the new one.
+pub fn Tally.lower(edit self, key: K, amount: Amount) -> ignorable Int? {
+  claim @count(key) == max((old self).count(key) - amount, 0)
+  claim if (old self).count(key) > 0 { result == @count(key) } else { result is none }
+  claim if amount == 0 { identical(self, old self) }
+  claim every other: K { other == key or @keeps(other, old self) }
+  claim amount == 0 or @count(key) == 0 or @is_last_of_its_ties(key)
+
+  slot = Slot(try @keys.position(key))
+  bucket = @counts.queues.queue_of(slot)
+  count = max(@counts.ladder.count(bucket) - amount, 0)
+  if count == 0 {
+    @counts.swap_remove(slot)
+    @keys.swap_remove(key)
+  } else if amount > 0 {
+    @counts.jump(slot, count, bucket)
+  }
+
   count
 }
 
@@ -229,6 +273,27 @@ pub fn Tally.descending(self) -> Buckets<K> {
   claim visits() == 0
 
   Buckets { tally: self, is_ascending: false }
+}
+
+// Returns a key's bucket, which is the ground if it isn't in the tally.
+fn Tally.bucket_of(self, key: K) -> BucketId {
+  claim @counts.ladder.is_open(result) and @counts.ladder.count_of(result) == @count(key)
+
+  position = @keys.position(key) else return ground
+  @counts.queues.queue_of(Slot(position))
+}
+
+// Puts a key last among those at a count, and returns their bucket. It walks there from `start`.
+fn Tally.place(edit self, key: K, count: Int, start: BucketId) -> ignorable BucketId {
+  proved require count > 0 and @counts.ladder.is_open(start)
+  claim @count(key) == count and @is_last_of_its_ties(key)
+  claim every other: K { other == key or @keeps(other, old self) }
+  claim @counts.ladder.is_open(result) and @counts.ladder.count_of(result) == count
+
+  known = @keys.size
+  position = @keys.position_or_insert(key, ())
+  if position < known { return @counts.jump(Slot(position), count, start) }
+  @counts.push_at(count, start)
 }
 
 fn Tally.keys_in(self, bucket: BucketId) -> Keys<K> {

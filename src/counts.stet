@@ -75,6 +75,49 @@ pub inline fn Counts.step_down(edit self, slot: Slot) -> Int {
   count
 }
 
+// Adds a slot with the next number and any count, and returns its bucket. It walks there from
+// `start`.
+pub fn Counts.push_at(edit self, count: Int, start: BucketId) -> ignorable BucketId {
+  proved require @is_valid() and @size() < no_slot and count > 0 and @ladder.is_open(start)
+  claim @is_valid() and @size() == old @size() + 1
+  claim @is_last_at(old @size(), count) and result == @queues.home(old @size())
+  claim every slot in 0..old @size() { @keeps(slot, old self, slot) }
+  claim @bucket_room() <= max(old @bucket_room(), @size())
+  claim before too_many_keys() { (old @ladder).is_full() }
+
+  below = @ladder.at_or_below(count, start)
+  bucket = if @ladder.count(below) == count { below } else { @open_above(below, count) }
+  @queues.push(bucket)
+  proof open_buckets_have_slots(self)
+  bucket
+}
+
+// Gives a slot any count above zero, and returns its new bucket. It walks there from `start`.
+pub fn Counts.jump(edit self, slot: Slot, count: Int, start: BucketId) -> ignorable BucketId {
+  proved require @is_valid() and slot < @size() and count > 0 and @ladder.is_open(start)
+  claim @is_valid() and @size() == old @size()
+  claim @is_last_at(slot, count) and result == @queues.home(slot)
+  claim every other in 0..@size() { other == slot or @keeps(other, old self, other) }
+  claim @bucket_room() <= max(old @bucket_room(), @size())
+  claim before too_many_keys() { (old @ladder).is_full() }
+
+  bucket = @queues.queue_of(slot)
+  below = @ladder.at_or_below(count, start)
+  proof is_alone_or_not(@queues, slot)
+  if @ladder.count(below) == count {
+    @transfer(slot, below)
+    below
+  } else if @queues.size(bucket) == 1 {
+    @ladder.move(bucket, count, below)
+    bucket
+  } else {
+    opened = @open_above(below, count)
+    @queues.move(slot, opened)
+    proof open_buckets_have_slots(self)
+    opened
+  }
+}
+
 // Removes a slot, whatever its count. The highest slot takes its number.
 pub fn Counts.swap_remove(edit self, slot: Slot) {
   proved require @is_valid() and slot < @size()

@@ -97,6 +97,31 @@ pub fn Ladder.find(self, count: Int) -> BucketId {
   if @count(bucket) == count { bucket } else { ground }
 }
 
+// Returns the highest bucket whose count is no more than this one, which may be the ground. It
+// walks there from `start`.
+pub fn Ladder.at_or_below(self, count: Int, start: BucketId) -> BucketId {
+  proved require @is_valid() and @is_open(start) and count >= 0
+  claim @is_open(result)
+  claim @count_of(result) == count or @fits_between(result, count, @higher(result))
+
+  var bucket = start
+  while @count(bucket) > count {
+    invariant @is_open(bucket)
+    decreases @count_of(bucket)
+
+    bucket = @lower(bucket)
+  }
+
+  loop {
+    invariant @is_open(bucket) and @count_of(bucket) <= count
+    decreases count - @count_of(bucket)
+
+    higher = @higher(bucket)
+    if higher == ground or @count(higher) > count { return bucket }
+    bucket = higher
+  }
+}
+
 // Opens a bucket just above another, for a count that fits there. It reuses a closed bucket's
 // number if there is one, and otherwise takes the next new number.
 pub fn Ladder.open_above(edit self, lower: BucketId, count: Int) -> BucketId {
@@ -145,6 +170,19 @@ pub fn Ladder.relabel(edit self, bucket: BucketId, count: Int) {
   claim @keeps_all_but(old self, bucket) and @capacity() == old @capacity()
 
   @rungs[bucket].level = @level_for(count)
+}
+
+// Gives a bucket any count that isn't in use. `below` is the bucket that the count fits above,
+// which may be this one.
+pub fn Ladder.move(edit self, bucket: BucketId, count: Int, below: BucketId) {
+  proved require @is_valid() and @is_open(bucket) and bucket != ground
+  proved require @is_open(below) and @fits_between(below, count, @higher(below))
+  claim @is_valid() and @is_open(bucket) and @count_of(bucket) == count
+  claim @keeps_all_but(old self, bucket) and @capacity() == old @capacity()
+
+  lower = if below == bucket { @lower(bucket) } else { below }
+  @close(bucket)
+  _ = @open_above(lower, count)  // It takes the number that was closed last.
 }
 
 // Lowers every count by an amount that's less than the lowest of them.

@@ -55,3 +55,14 @@ test "the largest count fits, however far the ground has risen" {
     ladder.close(bottom)
   }
 }
+
+test "a bucket moves to any gap, and keeps its number" {
+  var ladder = Ladder.new()
+  buckets = [6, 4, 2].map(count => ladder.open_above(ground, count))
+  (moved, count, start) = (buckets[each(0..3)], each(1, 3, 5, 7), BucketId(each(0..4)))
+  rest = [2, 4, 6].filter(other => other != ladder.count(moved))
+  below = ladder.at_or_below(count, start)
+  expect ladder.count(below) == count - 1 and ladder.at_or_below(count - 1, start) == below
+  ladder.move(moved, count, below)
+  expect ladder.count(moved) == count and ladder.counts() == (rest + [count]).sorted()
+}

@@ -16,11 +16,16 @@ fn Model.set(edit self, key: Int, count: Int) {
   if count > 0 { @rows.push(Row { key, count }) }
 }
 
+// A count moves by an amount as it would by that many steps.
+fn Model.take_steps(edit self, key: Int, steps: Int, direction: Int) {
+  for _ in 0..steps { @set(key, @count(key) + direction) }
+}
+
 fn Model.keys_at(self, count: Int?) -> List<Int> {
   @rows.filter(row => row.count == count).map(row => row.key)
 }
 
-type Step = up(Int) | down(Int) | remove(Int) | lower_all(Int)
+type Step = up(Int) | down(Int) | remove(Int) | lower_all(Int) | raise(Int, Int) | lower(Int, Int)
 
 fn take_step(edit tally: Tally<Int>, edit model: Model, step: Step) {
   match step {
@@ -43,6 +48,15 @@ fn take_step(edit tally: Tally<Int>, edit model: Model, step: Step) {
       ran_out = model.rows.filter(row => row.count <= 0).sorted_by(row => row.count)
       model.rows.retain(row => row.count > 0)
       expect tally.lower_all(amount) == ran_out.map(row => row.key)
+    }
+    :raise(key, amount) => {
+      model.take_steps(key, amount, 1)
+      expect tally.raise(key, amount) == model.count(key)
+    }
+    :lower(key, amount) => {
+      had = model.count(key)
+      model.take_steps(key, amount, -1)
+      expect tally.lower(key, amount) == if had > 0 { some(model.count(key)) } else { none }
     }
   }
 }
@@ -71,22 +85,34 @@ fn contents(take bucket: Bucket<Int>) -> (Int, Int, List<Int>) {
 }
 
 // Tries each step from here, and each step after that, until the depth runs out.
-fn explore(tally: Tally<Int>, model: Model, depth: Int) {
+fn explore(tally: Tally<Int>, model: Model, steps: [Step], depth: Int) {
   expect_same(tally, model, 3)
   if depth == 0 { return }
-  for key in 0..3 {
-    for step in [Step.up(key), :down(key), :remove(key), :lower_all(key)] {
-      var next_tally = copy tally, next_model = copy model
-      take_step(edit next_tally, edit next_model, step)
+  for step in steps {
+    var next_tally = copy tally, next_model = copy model
+    take_step(edit next_tally, edit next_model, step)
 
-      // A step that changes nothing leads nowhere new.
-      explore(next_tally, next_model, if next_model == model { 0 } else { depth - 1 })
-    }
+    // A step that changes nothing leads nowhere new.
+    explore(next_tally, next_model, steps, if next_model == model { 0 } else { depth - 1 })
   }
 }
 
 test "every short run on three keys agrees with a plain list" {
-  explore(Tally<Int>.new(), Model {}, 5)
+  var steps = List<Step>()
+  for key in 0..3 {
+    steps.extend([:up(key), :down(key), :remove(key), :lower_all(key)])
+  }
+
+  explore(Tally<Int>.new(), Model {}, steps, 5)
+}
+
+test "every short run of amounts agrees with a plain list" {
+  var steps: List<Step> = [:lower_all(1)]
+  for key in 0..3 {
+    for amount in 0..=3 { steps.extend([:raise(key, amount), :lower(key, amount)]) }
+  }
+
+  explore(Tally<Int>.new(), Model {}, steps, 4)
 }
 
 // Low keys are picked more often, which spreads the counts out. The run rises and falls in turns,
@@ -102,6 +128,25 @@ test "long random runs agree with a plain list" (seed: u32, size: u8) {
       3..=4 => :lower_all(rng.below(4))
       roll if roll < up_percent => :up(key)
       else => :down(key)
+    }
+
+    take_step(edit tally, edit model, step)
+    expect_same(tally, model, key_count)
+  }
+}
+
+test "long random runs with amounts agree with a plain list" (seed: u32, size: u8) {
+  var rng = random.new(seed), tally = Tally<Int>.new(), model = Model {}
+  key_count = 1 + Int(size) % 16
+  for _ in 0..150 {
+    (key, amount) = (rng.below(key_count), rng.below(8))
+    step: Step = match rng.below(12) {
+      0 => :remove(key)
+      1 => :lower_all(amount)
+      2 => :up(key)
+      3 => :down(key)
+      4..=6 => :lower(key, amount)
+      else => :raise(key, amount)
     }
 
     take_step(edit tally, edit model, step)
