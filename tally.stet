@@ -275,6 +275,14 @@ pub fn Tally.descending(self) -> Buckets<K> {
   Buckets { tally: self, is_ascending: false }
 }
 
+// Returns each key with its count, from the highest down. Tied keys come in their usual order.
+pub fn Tally.standings(self) -> Standings<K> {
+  claim identical(result.tally, self) and every key: K { result.has_left(key) == (@count(key) > 0) }
+  claim visits() <= 1
+
+  Standings { tally: self, slot: @counts.queues.first(@counts.ladder.highest()) }
+}
+
 // Returns a key's bucket, which is the ground if it isn't in the tally.
 fn Tally.bucket_of(self, key: K) -> BucketId {
   claim @counts.ladder.is_open(result) and @counts.ladder.count_of(result) == @count(key)
@@ -424,6 +432,68 @@ pub Buckets<K> is Iterator {
   }
 }
 
+// An iterator over a tally's keys and their counts, from the highest down. It borrows the tally, so
+// to keep the standings while the tally changes, take its `list()`.
+pub type Standings<K: Key + Copy + Owned> { tally: read Tally<K>, slot: Slot }
+  claim @slot == no_slot or @slot < @tally.keys.size
+
+pub Standings<K> is Iterator {
+  fn next(edit self) -> (read K, Int)? {
+    claim identical(@tally, old @tally)
+    claim if result is some((first, count)) {
+      (old self).has_left(first) and count == @tally.count(first) and every key: K {
+        @has_left(key) == ((old self).has_left(key) and key != first)
+          and if @has_left(key) { @tally.stands_before(first, key) }
+      }
+    } else {
+      every key: K { not (old self).has_left(key) and not @has_left(key) }
+    }
+
+    claim visits() <= 5
+
+    if @slot == no_slot { return none }
+    Counts { ladder, queues } = @tally.counts
+    slot = @slot
+    bucket = queues.queue_of(slot)
+    @slot = queues.next(slot)
+
+    // Below the lowest bucket is the ground, which has no first slot.
+    if @slot == no_slot { @slot = queues.first(ladder.lower(bucket)) }
+    (@tally.keys.key_at(slot), ladder.count(bucket))
+  }
+}
+
+// Copies the remaining standings into a list, which no longer borrows the tally.
+pub fn Standings.list(take self) -> List<(K, Int)> {
+  claim every key: K {
+    result.any(entry => entry.0 == key) == (old self).has_left(key)
+  }
+
+  claim (old @tally).are_standings(result)
+  claim visits() <= 5 * result.size + 5
+
+  var entries = List<(K, Int)>()
+  while @next() is some((key, count)) {
+    invariant identical(@tally, old @tally) and @tally.are_standings(entries)
+    invariant visits() <= 5 * entries.size
+    invariant every other: K {
+      (old self).has_left(other) == (entries.any(entry => entry.0 == other) or @has_left(other))
+    }
+
+    invariant every listed in entries {
+      every other: K {
+        if @has_left(other) { @tally.stands_before(listed.0, other) }
+      }
+    }
+
+    decreases (@tally.counts.count_of(@slot), @tally.counts.queues.age(@slot))
+
+    entries.push((key, count))
+  }
+
+  entries
+}
+
 // The claims are written in these terms.
 
 // It has no more keys or buckets, open or closed, than it takes to count `most` keys at once.
@@ -456,6 +526,19 @@ pub spec fn Tally.is_ranked(self, keys: [K]) -> Bool {
   }
 }
 
+// A higher count stands first, and then an earlier arrival.
+pub spec fn Tally.stands_before(self, a: K, b: K) -> Bool {
+  @count(a) > @count(b) or (@count(a) == @count(b) and @arrival(a) < @arrival(b))
+}
+
+// The entries have their keys' counts, and are in the standings' order, so no key is there twice.
+pub spec fn Tally.are_standings(self, entries: [(K, Int)]) -> Bool {
+  (every entry in entries { entry.1 == @count(entry.0) and entry.1 > 0 })
+    and every j in 0..entries.size {
+      every i in 0..j { @stands_before(entries[i].0, entries[j].0) }
+    }
+}
+
 pub spec fn Tally.is_last_of_its_ties(self, key: K) -> Bool {
   every other: K {
     if other != key and @count(other) == @count(key) { @arrival(other) < @arrival(key) }
@@ -486,6 +569,14 @@ pub spec fn Keys.has_left(self, key: K) -> Bool {
 pub spec fn Keys.lists(self, tally: Tally<K>, count: Int) -> Bool {
   identical(@tally, tally)
     and every key: K { @has_left(key) == (count > 0 and tally.count(key) == count) }
+}
+
+// The iterator has yet to yield this key.
+pub spec fn Standings.has_left(self, key: K) -> Bool {
+  slot = @tally.keys.position(key) else return false
+  Counts { queues, .. } = @tally.counts
+  (count, next_count) = (@tally.counts.count_of(slot), @tally.counts.count_of(@slot))
+  count < next_count or (count == next_count and queues.arrival(slot) >= queues.arrival(@slot))
 }
 
 pub spec fn Buckets.walks(self, tally: Tally<K>, is_ascending: Bool) -> Bool {

@@ -67,6 +67,27 @@ test "a list of keys can be used to change the tally" {
   expect tally.leaders().list() == ["ann"]
 }
 
+test "the standings can be read in part, and stay ended" {
+  tally = tally_of("ann bo cy cy bo")
+  var top = List<Text>()
+  for (key, count) in tally.standings() {
+    top.push("{key} {count}")
+    if top.size == 2 { break }
+  }
+
+  expect top == ["cy 2", "bo 2"]
+  var rest = tally.standings()
+  for _ in 0..3 { expect rest.next() is not none }
+  expect rest.next() is none and rest.next() is none
+}
+
+test "a list of the standings can be kept while the tally changes" {
+  var tally = tally_of("ann bo bo")
+  kept = tally.standings().list()
+  for (key, count) in kept { tally.lower(key, count) }
+  expect kept == [("bo", 2), ("ann", 1)] and tally.standings().list().is_empty()
+}
+
 test "lowering every count returns the keys that ran out, and keeps ties in order" {
   var tally = tally_of("ann bo cy di di bo")
   expect tally.lower_all() == ["ann", "cy"]

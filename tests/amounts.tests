@@ -14,9 +14,9 @@ test "a key that's raised or lowered goes behind its ties, unless the amount is 
   expect tally.raise("a", 0) == 5 and tally.lower("c", 0) == 5 and tally.raise("z", 0) == 0
   expect tally.size() == 3 and tally.leaders().list() == ["a", "c", "b"]
   expect tally.lower("c", 2) == 3 and tally.lower("a", 2) == 3
-  expect tally.leaders().list() == ["b"] and tally.keys_at(3).list() == ["c", "a"]
+  expect tally.standings().list() == [("b", 5), ("c", 3), ("a", 3)]
   expect tally.lower("b", 9) == 0 and tally.lower("b", 1) is none and tally.lower("b", 0) is none
-  expect tally.size() == 2 and tally.leaders().list() == ["c", "a"]
+  expect tally.size() == 2 and tally.standings().list() == [("c", 3), ("a", 3)]
 }
 
 test "a raise past the largest count is refused" {

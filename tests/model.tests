@@ -25,6 +25,10 @@ fn Model.keys_at(self, count: Int?) -> List<Int> {
   @rows.filter(row => row.count == count).map(row => row.key)
 }
 
+fn Model.standings(self) -> List<(Int, Int)> {
+  @rows.sorted_by(row => -row.count).map(row => (row.key, row.count))
+}
+
 type Step = up(Int) | down(Int) | remove(Int) | lower_all(Int) | raise(Int, Int) | lower(Int, Int)
 
 fn take_step(edit tally: Tally<Int>, edit model: Model, step: Step) {
@@ -68,6 +72,7 @@ fn expect_same(tally: Tally<Int>, model: Model, key_count: Int) {
   for key in 0..key_count { expect tally.count(key) == model.count(key) }
   expect tally.leaders().list() == model.keys_at(counts.max())
   expect tally.laggards().list() == model.keys_at(counts.min())
+  expect tally.standings().list() == model.standings()
 
   var buckets = List<(Int, Int, List<Int>)>()
   for count in 0..=(counts.max() else 0) + 1 {
