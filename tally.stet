@@ -18,6 +18,13 @@ pub type Amount = Int where it >= 0
 // Why a raise was refused: the count would have passed 2^63 - 1.
 pub data TooHigh {}
 
+// Why a batch was refused. `position` is that of its first entry that can't be applied, from 0.
+pub data BadEntry { position: Size, reason: Reason }
+pub type Reason = negative | too_high
+
+// The count that a batch takes a key to, and the position of the entry that gets it there.
+data Target { count: Int, position: Size }
+
 // Counts keys. It holds only those whose count is above zero.
 pub type Tally<K: Key + Copy + Owned> {
   // A key's position here is its slot in `counts`, since both fill a gap with their last item.
@@ -133,6 +140,22 @@ pub fn Tally.lower(edit self, key: K, amount: Amount) -> ignorable Int? {
   }
 
   count
+}
+
+// Raises keys by amounts, as raising each in the list's order would. If any entry can't be applied,
+// it changes nothing. To restore a tally, give its standings to an empty one. It takes about as
+// long as sorting the entries, plus one walk through the buckets.
+pub fn Tally.raise_batch(edit self, entries: [(K, Int)]) fails BadEntry {
+  claim succeeds == (old self).can_apply(entries)
+  claim if succeeds { @is_raised_by(entries, old self) } else { identical(self, old self) }
+  claim if fails bad { (old self).is_first_bad(entries, bad) }
+
+  // Lower counts go first, so that each walk can start where the last one ended.
+  var targets = @targets_of(entries).values(), bucket = ground
+  targets.sort_by(target => (target.count, target.position))
+  for target in targets {
+    bucket = @place(entries[target.position].0, target.count, bucket)
+  }
 }
 
 // Drops a key and returns the count that it had, or none if it wasn't there.
@@ -289,6 +312,20 @@ fn Tally.bucket_of(self, key: K) -> BucketId {
 
   position = @keys.position(key) else return ground
   @counts.queues.queue_of(Slot(position))
+}
+
+// Works out where a batch leaves each key that it raises.
+fn Tally.targets_of(self, entries: [(K, Int)]) -> Map<K, Target> fails BadEntry {
+  var targets = Map<K, Target>()
+  for position, (key, amount) in entries {
+    if amount < 0 { fail BadEntry { position, reason: :negative } }
+    if amount == 0 { continue }
+    reached = targets.get(key)?.count else @count(key)
+    count = reached.checked_add(amount) else fail BadEntry { position, reason: :too_high }
+    targets[key] = Target { count, position }
+  }
+
+  targets
 }
 
 // Puts a key last among those at a count, and returns their bucket. It walks there from `start`.
@@ -542,6 +579,49 @@ pub spec fn Tally.are_standings(self, entries: [(K, Int)]) -> Bool {
 pub spec fn Tally.is_last_of_its_ties(self, key: K) -> Bool {
   every other: K {
     if other != key and @count(other) == @count(key) { @arrival(other) < @arrival(key) }
+  }
+}
+
+// The sum of a key's amounts in a batch.
+pub spec fn total_for<K: Exact>(entries: [(K, Int)], key: K) -> Int {
+  entries.sum(entry => if entry.0 == key { entry.1 } else { 0 })
+}
+
+// The position of the last entry that raises a key, or -1 if none does.
+pub spec fn last_raise<K: Exact>(entries: [(K, Int)], key: K) -> Int {
+  last = entries.last() else return -1
+  at = entries.size - 1
+  if last.0 == key and last.1 > 0 { at } else { last_raise(entries[..at], key) }
+}
+
+// The entry can be applied, once those before it have been.
+pub spec fn Tally.can_apply_at(self, entries: [(K, Int)], at: Int) -> Bool {
+  (key, amount) = entries.get(at) else return false
+  amount >= 0 and @count(key) + total_for(entries[..at], key) + amount <= Int.max_value()
+}
+
+pub spec fn Tally.can_apply(self, entries: [(K, Int)]) -> Bool {
+  every at in 0..entries.size { @can_apply_at(entries, at) }
+}
+
+pub spec fn Tally.is_first_bad(self, entries: [(K, Int)], bad: BadEntry) -> Bool {
+  bad.position < entries.size
+    and (every at in 0..bad.position { @can_apply_at(entries, at) })
+    and not @can_apply_at(entries, bad.position)
+    and (bad.reason == :negative) == (entries[bad.position].1 < 0)
+}
+
+// Each count has risen by its key's amounts. Among ties, the keys that weren't raised keep their
+// places, and the rest follow in the order that they were last raised.
+pub spec fn Tally.is_raised_by(self, entries: [(K, Int)], before: Tally<K>) -> Bool {
+  every key: K {
+    @count(key) == before.count(key) + total_for(entries, key)
+      and (last_raise(entries, key) >= 0 or @keeps(key, before))
+      and every other: K {
+        if @count(other) == @count(key) and last_raise(entries, other) < last_raise(entries, key) {
+          @arrival(other) < @arrival(key)
+        }
+      }
   }
 }
 

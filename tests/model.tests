@@ -29,7 +29,15 @@ fn Model.standings(self) -> List<(Int, Int)> {
   @rows.sorted_by(row => -row.count).map(row => (row.key, row.count))
 }
 
-type Step = up(Int) | down(Int) | remove(Int) | lower_all(Int) | raise(Int, Int) | lower(Int, Int)
+type Step =
+  | up(Int)
+  | down(Int)
+  | remove(Int)
+  | lower_all(Int)
+  | raise(Int, Int)
+  | lower(Int, Int)
+  | batch(List<(Int, Int)>)
+  | restore
 
 fn take_step(edit tally: Tally<Int>, edit model: Model, step: Step) {
   match step {
@@ -61,6 +69,15 @@ fn take_step(edit tally: Tally<Int>, edit model: Model, step: Step) {
       had = model.count(key)
       model.take_steps(key, amount, -1)
       expect tally.lower(key, amount) == if had > 0 { some(model.count(key)) } else { none }
+    }
+    :batch(entries) => {
+      for (key, amount) in entries { model.take_steps(key, amount, 1) }
+      tally.raise_batch(entries)
+    }
+    :restore => {
+      saved = tally.standings().list()
+      tally = Tally<Int>.new()
+      tally.raise_batch(saved)
     }
   }
 }
@@ -145,16 +162,47 @@ test "long random runs with amounts agree with a plain list" (seed: u32, size: u
   key_count = 1 + Int(size) % 16
   for _ in 0..150 {
     (key, amount) = (rng.below(key_count), rng.below(8))
-    step: Step = match rng.below(12) {
+    step: Step = match rng.below(14) {
       0 => :remove(key)
       1 => :lower_all(amount)
       2 => :up(key)
       3 => :down(key)
       4..=6 => :lower(key, amount)
+      7 => :batch(List.filled_by(rng.below(12), _ => (rng.below(key_count), rng.below(4))))
+      8 => :restore
       else => :raise(key, amount)
     }
 
     take_step(edit tally, edit model, step)
     expect_same(tally, model, key_count)
+  }
+}
+
+// The amounts are drawn near each fraction of the largest count, where steps would take too long.
+// Between rounds, the ground rises far enough to wrap around.
+test "a batch of huge amounts is applied as single raises are, or refused" (seed: u32) {
+  var rng = random.new(seed), tally = Tally<Int>.new(), model = Model {}
+  for _ in 0..40 {
+    amounts = [0, 1, 2, Int.max_value() / 3, Int.max_value() / 2, Int.max_value() - 1]
+    entries = List.filled_by(rng.below(5), _ => {
+      (rng.below(5), if rng.chance(0.05) { -1 } else { amounts[rng.below(amounts.size)] })
+    })
+
+    var raised = copy model, bad: Int? = none
+    for position, (key, amount) in entries {
+      if not 0 <= amount <= Int.max_value() - raised.count(key) {
+        bad = position
+        break
+      }
+
+      if amount > 0 { raised.set(key, raised.count(key) + amount) }
+    }
+
+    var refused: Int? = none
+    tally.raise_batch(entries) catch e { refused = e.position }
+    expect refused == bad
+    if bad is none { model = raised }
+    expect tally.standings().list() == model.standings()
+    take_step(edit tally, edit model, :lower_all(amounts[rng.below(amounts.size)]))
   }
 }
