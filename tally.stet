@@ -158,6 +158,15 @@ pub fn Tally.raise_batch(edit self, entries: [(K, Int)]) fails BadEntry {
   }
 }
 
+// Adds another tally's counts, as a batch of its standings would. A refusal gives a position in
+// those standings.
+pub fn Tally.merge(edit self, other: Tally<K>) fails BadEntry {
+  claim succeeds == every key: K { (old self).count(key) + other.count(key) <= Int.max_value() }
+  claim if succeeds { @has_merged(other, old self) } else { identical(self, old self) }
+
+  @raise_batch(other.standings().list())
+}
+
 // Drops a key and returns the count that it had, or none if it wasn't there.
 pub fn Tally.remove(edit self, key: K) -> ignorable Int? {
   claim @count(key) == 0
@@ -620,6 +629,24 @@ pub spec fn Tally.is_raised_by(self, entries: [(K, Int)], before: Tally<K>) -> B
       and every other: K {
         if @count(other) == @count(key) and last_raise(entries, other) < last_raise(entries, key) {
           @arrival(other) < @arrival(key)
+        }
+      }
+  }
+}
+
+// Each count has risen by the one in `merged`. Among ties, the keys that aren't in `merged` keep
+// their places, and the rest follow in the order of its standings.
+pub spec fn Tally.has_merged(self, merged: Tally<K>, before: Tally<K>) -> Bool {
+  every key: K {
+    @count(key) == before.count(key) + merged.count(key)
+      and if merged.count(key) == 0 {
+        @keeps(key, before)
+      } else {
+        every other: K {
+          if @count(other) == @count(key)
+              and (merged.count(other) == 0 or merged.stands_before(other, key)) {
+            @arrival(other) < @arrival(key)
+          }
         }
       }
   }

@@ -1,4 +1,4 @@
-// Tests of batches, and of saving and restoring a tally.
+// Tests of batches and merges, and of saving and restoring a tally.
 
 import tally { BadEntry, Tally }
 
@@ -16,6 +16,20 @@ test "a batch may be unsorted, name a key twice, or be empty" {
   expect tally.standings().list() == [("a", 4), ("b", 4), ("d", 4), ("c", 4)] and tally.size() == 4
   tally.raise_batch([])
   expect tally.standings().list() == [("a", 4), ("b", 4), ("d", 4), ("c", 4)]
+}
+
+test "a merge is a batch of the other tally's standings, and leaves that tally alone" {
+  var first = raised_in_turn([("a", 2), ("b", 5), ("c", 1)])
+  second = raised_in_turn([("a", 3), ("c", 4), ("d", 5), ("e", 3)])
+  first.merge(second)
+  expect first.standings().list() == [("b", 5), ("d", 5), ("c", 5), ("a", 5), ("e", 3)]
+  expect second.standings().list() == [("d", 5), ("c", 4), ("a", 3), ("e", 3)]
+}
+
+test "a tally can be merged into itself" {
+  var tally = raised_in_turn([("b", 1), ("c", 2), ("a", 1)])
+  tally.merge(tally)
+  expect tally.standings().list() == [("c", 4), ("b", 2), ("a", 2)]
 }
 
 test "a restored tally answers as the original does" {
@@ -41,6 +55,12 @@ test "a refusal gives the first bad entry, and changes nothing" {
 
   expect tally.standings().list() == start
   expect tally.raise_batch([("d", 1), ("b", -1)]) fails BadEntry { position: 1, reason: :negative }
+  expect tally.standings().list() == start
+  expect tally.merge(raised_in_turn([("z", 7), ("a", 2)])) fails BadEntry {
+    position: 1,
+    reason: :too_high,
+  }
+
   expect tally.standings().list() == start
   expect tally.raise("a", 1) == largest
 }

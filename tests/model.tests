@@ -37,6 +37,7 @@ type Step =
   | raise(Int, Int)
   | lower(Int, Int)
   | batch(List<(Int, Int)>)
+  | merge(List<(Int, Int)>)
   | restore
 
 fn take_step(edit tally: Tally<Int>, edit model: Model, step: Step) {
@@ -73,6 +74,12 @@ fn take_step(edit tally: Tally<Int>, edit model: Model, step: Step) {
     :batch(entries) => {
       for (key, amount) in entries { model.take_steps(key, amount, 1) }
       tally.raise_batch(entries)
+    }
+    :merge(entries) => {
+      var other = Tally<Int>.new(), other_model = Model {}
+      for (key, amount) in entries { take_step(edit other, edit other_model, :raise(key, amount)) }
+      for (key, count) in other_model.standings() { model.take_steps(key, count, 1) }
+      tally.merge(other)
     }
     :restore => {
       saved = tally.standings().list()
@@ -162,14 +169,15 @@ test "long random runs with amounts agree with a plain list" (seed: u32, size: u
   key_count = 1 + Int(size) % 16
   for _ in 0..150 {
     (key, amount) = (rng.below(key_count), rng.below(8))
-    step: Step = match rng.below(14) {
+    step: Step = match rng.below(15) {
       0 => :remove(key)
       1 => :lower_all(amount)
       2 => :up(key)
       3 => :down(key)
       4..=6 => :lower(key, amount)
       7 => :batch(List.filled_by(rng.below(12), _ => (rng.below(key_count), rng.below(4))))
-      8 => :restore
+      8 => :merge(List.filled_by(rng.below(8), _ => (rng.below(key_count), rng.below(4))))
+      9 => :restore
       else => :raise(key, amount)
     }
 
