@@ -7,7 +7,7 @@ import unix
 const key_count = 20_000
 const most_bytes = 100_000_000
 
-type Way = remove | decrement | lower_all
+type Way = remove | decrement | lower | lower_all
 
 fn large_key(round: Int, number: Int) -> Text { "{round} {number}".pad_end(2048) }
 
@@ -18,6 +18,7 @@ fn filled_and_emptied(round: Int, way: Way) -> Tally<Text> {
   match way {
     :remove => for number in 0..key_count { tally.remove(large_key(round, number)) }
     :decrement => for number in 0..key_count { tally.decrement(large_key(round, number)) }
+    :lower => for number in 0..key_count { tally.lower(large_key(round, number), 2) }
     :lower_all => _ = tally.lower_all()
   }
 

@@ -53,6 +53,12 @@ type Call =
   | read_the_first_keys
   | read_the_first_buckets
   | find_near_an_extreme
+  | raise_and_lower
+  | raise_and_lower_far
+  | raise_in_the_crowd
+  | read_the_first_standings
+  | raise_a_small_batch
+  | merge_a_small_tally
   | lower_with_one_running_out
 
 // Returns whether the answers were right, so that no call can be optimized away.
@@ -80,6 +86,25 @@ fn Subject.make(edit self, call: Call) -> Bool {
       tally.ascending().first()?.size == @crowd and tally.descending().first()?.count == highest
     :find_near_an_extreme =>
       tally.size_at(lowest) == @crowd and tally.keys_at(highest - 2).first() == @buckets - 1
+    :raise_and_lower => [3, 4].all(amount => {
+      tally.raise(middle, amount) == count + amount and tally.lower(middle, amount) == count
+    })
+    :raise_and_lower_far =>
+      tally.raise(@buckets, 1 << 60) > 1 << 60 and tally.lower(@buckets, 1 << 60) == highest
+    :raise_in_the_crowd => tally.raise(0, lowest) == lowest and tally.lower(0, lowest) == 0
+    :read_the_first_standings => tally.standings().get(2)?.1 == highest - 4
+
+    // These end in the crowd, whose bucket is the first that a walk comes to.
+    :raise_a_small_batch => {
+      tally.raise_batch([(0, 1), (0, floor)])
+      tally.remove(0) == lowest
+    }
+    :merge_a_small_tally => {
+      var other = Tally<Int>.new()
+      other.raise(0, lowest)
+      tally.merge(other)
+      tally.remove(0) == lowest
+    }
     :lower_with_one_running_out => tally.increment(0) == 1 and tally.lower_all() == [0]
   }
 }

@@ -1,4 +1,4 @@
-// Tests on large tallies. The first three make so many calls that they would run out of time if a
+// Tests on large tallies. The first four make so many calls that they would run out of time if a
 // call visited every key.
 
 import tally { Tally }
@@ -43,6 +43,13 @@ test "new keys come and go quickly, beside a crowd and after it has left" {
 
     expect tally.lower_all() == List.filled_by(if round == 1 { many } else { 0 }, key => key)
   }
+}
+
+test "the standings stay quick all through a huge tie" {
+  var tally = Tally<Int>.new()
+  entries = List.filled_by(many, key => (many - key, 7))
+  tally.raise_batch(entries)
+  expect tally.standings().list() == entries
 }
 
 test "a thousand different counts run out one at a time" {
