@@ -3,7 +3,7 @@
 
 import ./src/counts { count_too_high }
 import ./src/ladder { too_many_keys }
-import ./tally { Amount, Buckets, Keys, Tally }
+import ./tally { Amount, Buckets, Keys, Standings, Tally, one_more_entry, standings_as_a_batch }
 
 // Going through the buckets meets each count in use once, from the lowest up, and no other count.
 pub fn counts_upward(tally: Tally<Text>) -> List<Int> {
@@ -87,6 +87,52 @@ pub fn lower(edit tally: Tally<Text>, amount: Amount) -> List<Text> {
   tally.lower_all(amount)
 }
 
+// Restoring loses nothing: it's never refused, and the counts and the order of ties are the same.
+// Those are all that any call's answer depends on.
+pub fn restore(original: Tally<Text>) -> Tally<Text> {
+  claim succeeds and every key: Text { result.count(key) == original.count(key) }
+  claim succeeds and every a: Text {
+    every b: Text { result.ranks_before(a, b) == original.ranks_before(a, b) }
+  }
+
+  var restored = Tally<Text>.new()
+  saved = original.standings().list()
+  proof standings_as_a_batch(original, saved)
+  restored.raise_batch(saved)
+  restored
+}
+
+// Raising each entry in turn meets the same description as `raise_batch`. That fixes every count
+// and the order of every tie, so the two ways leave the same tally.
+pub fn raise_in_turn(edit tally: Tally<Text>, entries: [(Text, Int)]) {
+  require entries.all(entry => entry.1 >= 0)
+  claim succeeds == (old tally).can_apply(entries)
+  claim if succeeds { tally.is_raised_by(entries, old tally) }
+
+  for position, (key, amount) in entries {
+    invariant every at in 0..position { (old tally).can_apply_at(entries, at) }
+    invariant tally.is_raised_by(entries[..position], old tally)
+
+    proof one_more_entry(entries, position)
+    tally.raise(key, amount)
+  }
+}
+
+// An amount that's counted and then taken back leaves no trace in anyone's count.
+pub fn raise_and_lower(edit tally: Tally<Text>, key: Text, amount: Amount) {
+  claim every other: Text { tally.count(other) == (old tally).count(other) }
+
+  tally.raise(key, amount)
+  tally.lower(key, amount)
+}
+
+// Whatever a file holds, giving it as a batch never costs a key any of its count.
+pub fn load(edit tally: Tally<Text>, entries: [(Text, Int)]) {
+  claim every key: Text { tally.count(key) >= (old tally).count(key) }
+
+  tally.raise_batch(entries)
+}
+
 // Only a tally that's growing may stop to move its storage, so losing a key or a bucket never does.
 pub fn let_go(edit tally: Tally<Text>, key: Text) {
   claim never allocates
@@ -94,7 +140,13 @@ pub fn let_go(edit tally: Tally<Text>, key: Text) {
   tally.remove(key)
 }
 
-pub type Change = increment(Text) | decrement(Text) | remove(Text) | lower_all(Amount)
+pub type Change =
+  | increment(Text)
+  | decrement(Text)
+  | remove(Text)
+  | lower_all(Amount)
+  | raise(Text, Amount)
+  | lower(Text, Amount)
 
 // No change hangs. None panics, except at the limit on keys, or to step up from the largest count.
 pub fn change_in_any_way(edit tally: Tally<Text>, change: Change) {
@@ -111,7 +163,18 @@ pub fn change_in_any_way(edit tally: Tally<Text>, change: Change) {
     :decrement(key) => tally.decrement(key)
     :remove(key) => tally.remove(key)
     :lower_all(amount) => _ = tally.lower_all(amount)
+    :raise(key, amount) => tally.raise(key, amount)
+    :lower(key, amount) => tally.lower(key, amount)
   }
+}
+
+// Nor does a batch or a merge. Their own claims say when they may reach the limit on keys.
+pub fn change_many(edit tally: Tally<Text>, entries: [(Text, Int)], other: Tally<Text>) {
+  claim never panics except [too_many_keys]
+  claim terminates
+
+  tally.raise_batch(entries)
+  tally.merge(other)
 }
 
 // No read hangs or panics.
@@ -121,14 +184,19 @@ pub fn read_in_every_way(tally: Tally<Text>, key: Text, count: Int) {
 
   _ = (tally.size(), tally.is_empty(), tally.count(key), tally.size_at(count))
   _ = (tally.highest(), tally.lowest(), tally.ascending(), tally.descending())
-  _ = (tally.leaders(), tally.laggards(), tally.keys_at(count))
+  _ = (tally.leaders(), tally.laggards(), tally.keys_at(count), tally.standings())
 }
 
 // Nor does an iterator, however far it has gone.
-pub fn read_on(edit buckets: Buckets<Text>, take keys: Keys<Text>) {
+pub fn read_on(
+  edit buckets: Buckets<Text>,
+  take keys: Keys<Text>,
+  take standings: Standings<Text>,
+) {
   claim never panics
   claim terminates
 
   if buckets.next() is some(bucket) { _ = bucket.keys() }
   _ = keys.list()
+  _ = standings.list()
 }

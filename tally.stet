@@ -4,11 +4,13 @@
 
 pub module
 
+part src/batches
+
 // Unlike the modules in src/, this one doesn't say `must only panic explicitly`. Its guards rest on
 // claims about generic code, which an importer's release doesn't assume, so it would reject them.
 
 import ./src/counts { Counts }
-import ./src/ladder { BucketId, ground }
+import ./src/ladder { BucketId, ground, more_are_above, too_many_keys }
 import ./src/queues { Slot, no_slot }
 import ./src/work { visits }
 
@@ -21,9 +23,6 @@ pub data TooHigh {}
 // Why a batch was refused. `position` is that of its first entry that can't be applied, from 0.
 pub data BadEntry { position: Size, reason: Reason }
 pub type Reason = negative | too_high
-
-// The count that a batch takes a key to, and the position of the entry that gets it there.
-data Target { count: Int, position: Size }
 
 // Counts keys. It holds only those whose count is above zero.
 pub type Tally<K: Key + Copy + Owned> {
@@ -112,6 +111,7 @@ pub fn Tally.raise(edit self, key: K, amount: Amount) -> ignorable Int fails Too
 
   claim every other: K { other == key or @keeps(other, old self) }
   claim fails or amount == 0 or @is_last_of_its_ties(key)
+  claim visits() <= 2 * (old self).buckets_between((old self).count(key), @count(key)) + 10
 
   bucket = @bucket_of(key)
   count = @counts.ladder.count(bucket).checked_add(amount) else fail TooHigh {}
@@ -128,6 +128,7 @@ pub fn Tally.lower(edit self, key: K, amount: Amount) -> ignorable Int? {
   claim if amount == 0 { identical(self, old self) }
   claim every other: K { other == key or @keeps(other, old self) }
   claim amount == 0 or @count(key) == 0 or @is_last_of_its_ties(key)
+  claim visits() <= 2 * (old self).buckets_between((old self).count(key), @count(key)) + 10
 
   slot = Slot(try @keys.position(key))
   bucket = @counts.queues.queue_of(slot)
@@ -149,11 +150,40 @@ pub fn Tally.raise_batch(edit self, entries: [(K, Int)]) fails BadEntry {
   claim succeeds == (old self).can_apply(entries)
   claim if succeeds { @is_raised_by(entries, old self) } else { identical(self, old self) }
   claim if fails bad { (old self).is_first_bad(entries, bad) }
+  claim visits() <= 2 * (old self).bucket_count() + 10 * entries.size
+  claim before too_many_keys() { (old self).may_fill_up(entries.size) }
 
   // Lower counts go first, so that each walk can start where the last one ended.
-  var targets = @targets_of(entries).values(), bucket = ground
-  targets.sort_by(target => (target.count, target.position))
-  for target in targets {
+  targets = @sorted_targets(entries)
+  var bucket = ground
+  for at, target in targets {
+    invariant @counts.ladder.is_open(bucket)
+    invariant @counts.ladder.count_of(bucket) == if at == 0 { 0 } else { targets[at - 1].count }
+    invariant @counts.bucket_room() <= max(old @counts.bucket_room(), @keys.size)
+    invariant @keys.size <= old @keys.size + at
+    invariant every key: K {
+      if is_reached(targets, at, last_raise(entries, key)) {
+        @count(key) == (old self).count(key) + total_for(entries, key)
+      } else {
+        @keeps(key, old self)
+      }
+    }
+
+    invariant every key: K {
+      every other: K {
+        if is_reached(targets, at, last_raise(entries, key))
+            and @count(other) == @count(key)
+            and last_raise(entries, other) < last_raise(entries, key) {
+          @arrival(other) < @arrival(key)
+        }
+      }
+    }
+
+    invariant visits() + 2 * @counts.ladder.number_above(@counts.ladder.count_of(bucket))
+      <= 2 * (old self).bucket_count() + 2 * entries.size + 8 * at
+
+    prove not is_reached(targets, at, target.position)
+    proof more_are_above(@counts.ladder, @counts.ladder.count_of(bucket), target.count)
     bucket = @place(entries[target.position].0, target.count, bucket)
   }
 }
@@ -162,9 +192,15 @@ pub fn Tally.raise_batch(edit self, entries: [(K, Int)]) fails BadEntry {
 // those standings.
 pub fn Tally.merge(edit self, other: Tally<K>) fails BadEntry {
   claim succeeds == every key: K { (old self).count(key) + other.count(key) <= Int.max_value() }
+  claim before too_many_keys() { (old self).may_fill_up(other.size()) }
   claim if succeeds { @has_merged(other, old self) } else { identical(self, old self) }
+  claim if succeeds {
+    visits() <= 2 * (old self).bucket_count() + 15 * other.size() + 6
+  }
 
-  @raise_batch(other.standings().list())
+  entries = other.standings().list()
+  proof standings_as_a_batch(other, entries)
+  @raise_batch(entries)
 }
 
 // Drops a key and returns the count that it had, or none if it wasn't there.
@@ -323,26 +359,18 @@ fn Tally.bucket_of(self, key: K) -> BucketId {
   @counts.queues.queue_of(Slot(position))
 }
 
-// Works out where a batch leaves each key that it raises.
-fn Tally.targets_of(self, entries: [(K, Int)]) -> Map<K, Target> fails BadEntry {
-  var targets = Map<K, Target>()
-  for position, (key, amount) in entries {
-    if amount < 0 { fail BadEntry { position, reason: :negative } }
-    if amount == 0 { continue }
-    reached = targets.get(key)?.count else @count(key)
-    count = reached.checked_add(amount) else fail BadEntry { position, reason: :too_high }
-    targets[key] = Target { count, position }
-  }
-
-  targets
-}
-
 // Puts a key last among those at a count, and returns their bucket. It walks there from `start`.
 fn Tally.place(edit self, key: K, count: Int, start: BucketId) -> ignorable BucketId {
   proved require count > 0 and @counts.ladder.is_open(start)
   claim @count(key) == count and @is_last_of_its_ties(key)
   claim every other: K { other == key or @keeps(other, old self) }
   claim @counts.ladder.is_open(result) and @counts.ladder.count_of(result) == count
+  claim old @keys.size <= @keys.size <= old @keys.size + 1
+  claim @counts.bucket_room() <= max(old @counts.bucket_room(), @keys.size)
+  claim visits() <= 2 * (old self).buckets_between((old @counts.ladder).count_of(start), count) + 8
+  claim if (old self).count(key) <= count {
+    @counts.ladder.number_above(count) == (old @counts.ladder).number_above(count)
+  }
 
   known = @keys.size
   position = @keys.position_or_insert(key, ())
@@ -550,6 +578,11 @@ pub spec fn Tally.is_sized_for(self, most: Int) -> Bool {
 // It has counted 2^32 - 1 keys at once.
 pub spec fn Tally.has_been_full(self) -> Bool { not @is_sized_for((1 << 32) - 2) }
 
+// It has been full, or would be with this many more keys.
+pub spec fn Tally.may_fill_up(self, more: Int) -> Bool {
+  @has_been_full() or @keys.size + more >= (1 << 32) - 1
+}
+
 // When a key reached its count. It only means something beside the arrival of a tied key.
 pub spec fn Tally.arrival(self, key: K) -> Int {
   if @keys.position(key) is some(slot) { @counts.queues.arrival(slot) } else { -1 }
@@ -598,6 +631,8 @@ pub spec fn total_for<K: Exact>(entries: [(K, Int)], key: K) -> Int {
 
 // The position of the last entry that raises a key, or -1 if none does.
 pub spec fn last_raise<K: Exact>(entries: [(K, Int)], key: K) -> Int {
+  claim result == -1 or (entries.get(result) is some(entry) and entry.0 == key and entry.1 > 0)
+
   last = entries.last() else return -1
   at = entries.size - 1
   if last.0 == key and last.1 > 0 { at } else { last_raise(entries[..at], key) }
@@ -658,6 +693,13 @@ pub spec fn Tally.is_in_use(self, count: Int) -> Bool {
 
 pub spec fn Tally.number_at(self, count: Int) -> Int {
   @keys.entry_list().count(entry => @count(entry.key) == count)
+}
+
+pub spec fn Tally.bucket_count(self) -> Int { @counts.ladder.number_above(0) }
+
+// How many buckets are above the lower of two counts, and no higher than the other.
+pub spec fn Tally.buckets_between(self, a: Int, b: Int) -> Int {
+  @counts.ladder.number_between(a, b)
 }
 
 // How far a count is from the nearer extreme, or zero if it isn't between them.

@@ -3,8 +3,9 @@
 
 must only panic explicitly
 
-import ./ladder { BucketId, Ladder, ground, too_many_keys }
+import ./ladder { BucketId, Ladder, as_many_are_above, ground, too_many_keys }
 import ./queues { Queues, Slot, is_alone_or_not, no_slot, queues_have_slots, size_is_zero_if_empty }
+import ./work { visits }
 
 pub type Counts { pub readonly ladder: Ladder, pub readonly queues: Queues }
 
@@ -84,11 +85,14 @@ pub fn Counts.push_at(edit self, count: Int, start: BucketId) -> ignorable Bucke
   claim every slot in 0..old @size() { @keeps(slot, old self, slot) }
   claim @bucket_room() <= max(old @bucket_room(), @size())
   claim before too_many_keys() { (old @ladder).is_full() }
+  claim visits() <= 2 * (old @ladder).number_between((old @ladder).count_of(start), count) + 4
+  claim @ladder.number_above(count) == (old @ladder).number_above(count)
 
   below = @ladder.at_or_below(count, start)
   bucket = if @ladder.count(below) == count { below } else { @open_above(below, count) }
   @queues.push(bucket)
   proof open_buckets_have_slots(self)
+  proof as_many_are_above(old @ladder, @ladder, count)
   bucket
 }
 
@@ -100,22 +104,26 @@ pub fn Counts.jump(edit self, slot: Slot, count: Int, start: BucketId) -> ignora
   claim every other in 0..@size() { other == slot or @keeps(other, old self, other) }
   claim @bucket_room() <= max(old @bucket_room(), @size())
   claim before too_many_keys() { (old @ladder).is_full() }
+  claim visits() <= 2 * (old @ladder).number_between((old @ladder).count_of(start), count) + 8
+  claim if (old self).count_of(slot) <= count {
+    @ladder.number_above(count) == (old @ladder).number_above(count)
+  }
 
   bucket = @queues.queue_of(slot)
   below = @ladder.at_or_below(count, start)
   proof is_alone_or_not(@queues, slot)
-  if @ladder.count(below) == count {
+  landed = if @ladder.count(below) == count {
     @transfer(slot, below)
     below
   } else if @queues.size(bucket) == 1 {
     @ladder.move(bucket, count, below)
     bucket
   } else {
-    opened = @open_above(below, count)
-    @queues.move(slot, opened)
-    proof open_buckets_have_slots(self)
-    opened
+    @split_off(slot, count, below)
   }
+
+  proof if (old self).count_of(slot) <= count { as_many_are_above(old @ladder, @ladder, count) }
+  landed
 }
 
 // Removes a slot, whatever its count. The highest slot takes its number.
@@ -178,10 +186,38 @@ inline fn Counts.slide(edit self, slot: Slot, count: Int, neighbor: BucketId, be
     // This is the usual case for a busy key, which takes its bucket along.
     @ladder.relabel(bucket, count)
   } else {
-    opened = @open_above(below, count)
-    @queues.move(slot, opened)
-    proof open_buckets_have_slots(self)
+    @split_off(slot, count, below)
   }
+}
+
+// Moves a slot that isn't alone to a new bucket, just above `below`.
+inline fn Counts.split_off(
+  edit self,
+  slot: Slot,
+  count: Int,
+  below: BucketId,
+) -> ignorable BucketId {
+  proved require @is_valid() and slot < @size() and @ladder.is_open(below)
+  proved require @ladder.fits_between(below, count, @ladder.higher(below))
+  proved require any other in 0..@size() {
+    other != slot and @queues.home(other) == @queues.home(slot)
+  }
+
+  claim @is_valid() and @size() == old @size()
+  claim @is_last_at(slot, count) and result == @queues.home(slot)
+  claim every other in 0..@size() { other == slot or @keeps(other, old self, other) }
+  claim @bucket_room() <= max(old @bucket_room(), @size())
+
+  opened = @open_above(below, count)
+  @queues.move(slot, opened)
+  prove every bucket in 1..old @ladder.capacity() {
+    if (old @ladder).is_open(bucket) and bucket != (old @queues).home(slot) {
+      @queues.home((old @queues).first(BucketId(bucket))) == bucket
+    }
+  }
+
+  proof open_buckets_have_slots(self)
+  opened
 }
 
 // Moves a slot to another open bucket, and closes its own if that's left empty.

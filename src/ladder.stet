@@ -103,21 +103,34 @@ pub fn Ladder.at_or_below(self, count: Int, start: BucketId) -> BucketId {
   proved require @is_valid() and @is_open(start) and count >= 0
   claim @is_open(result)
   claim @count_of(result) == count or @fits_between(result, count, @higher(result))
+  claim visits() <= 2 * @number_between(@count_of(start), count) + 3
 
+  spec above_start = @number_above(@count_of(start))
   var bucket = start
   while @count(bucket) > count {
-    invariant @is_open(bucket)
+    invariant @is_open(bucket) and @count_of(bucket) <= @count_of(start)
+    invariant bucket == start
+      or (count < @count_of(start)
+        and @higher(bucket) != ground
+        and count < @count_of(@higher(bucket)))
+    invariant visits()
+      <= 2 * (@number_above(max(@count_of(bucket), min(count, @count_of(start)))) - above_start)
     decreases @count_of(bucket)
 
+    proof more_are_above(self, max(@count_of(@lower(bucket)), count), @count_of(bucket))
     bucket = @lower(bucket)
   }
 
+  if bucket != start { return bucket }
   loop {
     invariant @is_open(bucket) and @count_of(bucket) <= count
+    invariant visits() <= 2 * (above_start - @number_above(@count_of(bucket))) + 1
     decreases count - @count_of(bucket)
 
     higher = @higher(bucket)
+    proof more_are_above(self, @count_of(bucket), count)
     if higher == ground or @count(higher) > count { return bucket }
+    proof more_are_above(self, @count_of(bucket), @count_of(higher))
     bucket = higher
   }
 }
@@ -227,6 +240,16 @@ spec fn wrapped(difference: Int) -> Int {
   if difference > Int.max_value() { difference - (1 << 64) } else { difference }
 }
 
+// How many buckets have a count above this one.
+pub spec fn Ladder.number_above(self, count: Int) -> Int {
+  range_list(0, 1 << 32).count(bucket => @is_open(bucket) and @count_of(bucket) > count)
+}
+
+// How many buckets are above the lower of two counts, and no higher than the other.
+pub spec fn Ladder.number_between(self, a: Int, b: Int) -> Int {
+  (@number_above(a) - @number_above(b)).abs()
+}
+
 pub spec fn Ladder.fits_between(self, lower: Int, count: Int, higher: Int) -> Bool {
   @count_of(lower) < count and (higher == ground or count < @count_of(higher))
 }
@@ -276,4 +299,23 @@ spec fn Ladder.are_in_order(self, a: Int, b: Int) -> Bool {
   Rung { higher, .. } = @rungs.get(a) else return false
   if @count_of(a) == @count_of(b) { return a == b }
   @count_of(a) > @count_of(b) or (higher != ground and @count_of(higher) <= @count_of(b))
+}
+
+pub proof fn more_are_above(ladder: Ladder, low: Int, high: Int) {
+  require low <= high
+  claim ladder.number_above(low) >= ladder.number_above(high)
+  claim every bucket in 0..1 << 32 {
+    if ladder.is_open(bucket) and low < ladder.count_of(bucket) <= high {
+      ladder.number_above(low) > ladder.number_above(high)
+    }
+  }
+}
+
+pub proof fn as_many_are_above(before: Ladder, after: Ladder, count: Int) {
+  require every bucket in 0..1 << 32 {
+    (before.is_open(bucket) and before.count_of(bucket) > count)
+      == (after.is_open(bucket) and after.count_of(bucket) > count)
+  }
+
+  claim before.number_above(count) == after.number_above(count)
 }
