@@ -3,7 +3,7 @@
 
 import ./src/counts { count_too_high }
 import ./src/ladder { too_many_keys }
-import ./tally { Amount, Buckets, Keys, Standings, Tally, one_more_entry, standings_as_a_batch }
+import ./tally { Amount, Buckets, Keys, Standings, Tally, standings_as_a_batch }
 
 // Going through the buckets meets each count in use once, from the lowest up, and no other count.
 pub fn counts_upward(tally: Tally<Text>) -> List<Int> {
@@ -110,10 +110,8 @@ pub fn raise_in_turn(edit tally: Tally<Text>, entries: [(Text, Int)]) {
   claim if succeeds { tally.is_raised_by(entries, old tally) }
 
   for position, (key, amount) in entries {
-    invariant every at in 0..position { (old tally).can_apply_at(entries, at) }
     invariant tally.is_raised_by(entries[..position], old tally)
 
-    proof one_more_entry(entries, position)
     tally.raise(key, amount)
   }
 }

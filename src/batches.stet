@@ -92,7 +92,7 @@ spec fn is_reached(targets: [Target], end: Int, position: Int) -> Bool {
   any at in 0..min(end, targets.size) { targets[at].position == position }
 }
 
-internal proof fn one_more_entry<K: Key + Copy + Owned>(entries: [(K, Int)], at: Int) {
+proof fn one_more_entry<K: Key + Copy + Owned>(entries: [(K, Int)], at: Int) {
   require 0 <= at < entries.size
 
   spec entry = entries[at]
@@ -153,8 +153,5 @@ proof fn named_once<K: Key + Copy + Owned>(entries: [(K, Int)], end: Int) {
 
   claim is_named_once(entries, end)
 
-  if end > 0 {
-    named_once(entries, end - 1)
-    one_more_entry(entries, end - 1)
-  }
+  if end > 0 { named_once(entries, end - 1) }
 }

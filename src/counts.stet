@@ -3,7 +3,7 @@
 
 must only panic explicitly
 
-import ./ladder { BucketId, Ladder, as_many_are_above, ground, too_many_keys }
+import ./ladder { BucketId, Ladder, ground, too_many_keys }
 import ./queues { Queues, Slot, is_alone_or_not, no_slot, queues_have_slots, size_is_zero_if_empty }
 import ./work { visits }
 
@@ -92,7 +92,6 @@ pub fn Counts.push_at(edit self, count: Int, start: BucketId) -> ignorable Bucke
   bucket = if @ladder.count(below) == count { below } else { @open_above(below, count) }
   @queues.push(bucket)
   proof open_buckets_have_slots(self)
-  proof as_many_are_above(old @ladder, @ladder, count)
   bucket
 }
 
@@ -122,7 +121,6 @@ pub fn Counts.jump(edit self, slot: Slot, count: Int, start: BucketId) -> ignora
     @split_off(slot, count, below)
   }
 
-  proof if (old self).count_of(slot) <= count { as_many_are_above(old @ladder, @ladder, count) }
   landed
 }
 
@@ -210,12 +208,6 @@ inline fn Counts.split_off(
 
   opened = @open_above(below, count)
   @queues.move(slot, opened)
-  prove every bucket in 1..old @ladder.capacity() {
-    if (old @ladder).is_open(bucket) and bucket != (old @queues).home(slot) {
-      @queues.home((old @queues).first(BucketId(bucket))) == bucket
-    }
-  }
-
   proof open_buckets_have_slots(self)
   opened
 }

@@ -121,6 +121,7 @@ pub fn Ladder.at_or_below(self, count: Int, start: BucketId) -> BucketId {
     bucket = @lower(bucket)
   }
 
+  // If it had to walk down, it's there. Otherwise the count is at the start or above it.
   if bucket != start { return bucket }
   loop {
     invariant @is_open(bucket) and @count_of(bucket) <= count
@@ -309,13 +310,4 @@ pub proof fn more_are_above(ladder: Ladder, low: Int, high: Int) {
       ladder.number_above(low) > ladder.number_above(high)
     }
   }
-}
-
-pub proof fn as_many_are_above(before: Ladder, after: Ladder, count: Int) {
-  require every bucket in 0..1 << 32 {
-    (before.is_open(bucket) and before.count_of(bucket) > count)
-      == (after.is_open(bucket) and after.count_of(bucket) > count)
-  }
-
-  claim before.number_above(count) == after.number_above(count)
 }
