@@ -13,10 +13,11 @@ pub type BucketId = u32
 // so no link is ever missing.
 pub const ground: BucketId = 0
 
+type Level = Int where it >= 0
+
 // A rung's count is its level less the ground's, so raising the ground lowers every count. The
-// ground can rise without end, so levels wrap around. Their differences are still exact, since
-// every count fits in an Int.
-type Rung { level: Int, lower: BucketId, higher: BucketId }
+// ground can rise without end, so levels wrap around at 2^63, which is above every count.
+type Rung { level: Level, lower: BucketId, higher: BucketId }
 
 // The closed buckets form a stack that takes no memory of its own. Each one's `higher` leads to the
 // one that closed before it, or else to the ground. `closed` lists them, for the proofs.
@@ -36,7 +37,7 @@ pub fn Ladder.count(self, bucket: BucketId) -> Int {
   proved require @is_valid() and @is_open(bucket)
   claim result == @count_of(bucket)
 
-  @rungs[bucket].level -% @rungs[ground].level
+  (@rungs[bucket].level - @rungs[ground].level) & Int.max_value()
 }
 
 // Returns the next bucket up. After the highest comes the ground, and after that the lowest.
@@ -212,7 +213,7 @@ pub fn Ladder.lower_all(edit self, amount: Int) {
   @rungs[ground].level = @level_for(amount)
 }
 
-fn Ladder.level_for(self, count: Int) -> Int { @rungs[ground].level +% count }
+fn Ladder.level_for(self, count: Int) -> Level { (@rungs[ground].level +% count) & Int.max_value() }
 
 // Each bucket has a key, so the buckets' numbers last as long as there's room for keys.
 pub fn too_many_keys() -> never { panic("a tally can't hold 2^32 keys") }
@@ -235,10 +236,9 @@ pub spec fn Ladder.count_of(self, bucket: Int) -> Int {
   if 0 <= bucket < @rungs.size { wrapped(@rungs[bucket].level - @rungs[ground].level) } else { 0 }
 }
 
-// The difference between two levels, brought into an Int's range.
+// How far one level is above another, given their difference.
 spec fn wrapped(difference: Int) -> Int {
-  if difference < Int.min_value() { return difference + (1 << 64) }
-  if difference > Int.max_value() { difference - (1 << 64) } else { difference }
+  if difference < 0 { difference + (1 << 63) } else { difference }
 }
 
 // How many buckets have a count above this one.
