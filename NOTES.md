@@ -41,7 +41,7 @@
   to their count afterward goes behind them.
 - A key that leaves and comes back starts from zero, and goes to the end of the line.
 - Nobody is at a count of zero or below, so `keys_at` and `size_at` find no keys there.
-- Lowering a key that isn't counted returns none, even by zero, and panics if the amount is negative.
+- Lowering a key that isn't counted returns none, even by zero. A negative amount still panics.
 - In a batch, a key's place among its ties comes from its last entry with an amount above zero.
 - A refused merge gives a position too, which is in the other tally's standings.
 - A tally can be merged into itself, which doubles every count.

@@ -26,6 +26,29 @@ fn main() {
 
 demo/main.stet is a longer example. Build it with `stet build demo/main.stet -o tmp/demo`.
 
+## Saving and restoring
+Save a tally's standings, and give them to an empty tally as a batch. That tally then answers every
+call as the original would, ties included.
+
+```stet
+import counts/tally { Tally }
+import io
+import json
+
+fn main() {
+  var sent = Tally<Text>.new()
+  for (client, bytes) in [("ann", 1500), ("bo", 4000), ("ann", 2500)] { sent.raise(client, bytes) }
+  io.save("sent.json", json.encode(sent.standings().list()))
+
+  // After a restart, this fails if the file is damaged or has an amount that can't be applied.
+  var restored = Tally<Text>.new()
+  restored.raise_batch(json.decode<List<(Text, Int)>>(io.read("sent.json")))
+
+  // This prints "bo 4000" and "ann 4000".
+  for (client, bytes) in restored.standings() { Console.print("{client} {bytes}") }
+}
+```
+
 ## Calls
 A key can be anything that a Map can have as its key, if it can be copied and borrows nothing. A
 tally holds only the keys whose count is above zero.
@@ -34,23 +57,34 @@ tally holds only the keys whose count is above zero.
 |-|-|-|
 | `increment(key)` | Adds one, and returns the new count. | Constant |
 | `decrement(key)` | Takes one, and returns the new count, or none if the key wasn't there. | Constant |
+| `raise(key, amount)` | Adds an amount, and returns the new count. It fails with `TooHigh` if that would pass 2^63 - 1. | Walks the buckets between the old count and the new one |
+| `lower(key, amount)` | Takes an amount, and returns the new count, which is zero if the key ran out, or none if it wasn't there. | Walks the buckets between the old count and the new one |
+| `raise_batch(entries)` | Raises each `(key, amount)` as if in the list's order, or fails with `BadEntry`. | Sorts the entries, and walks the buckets once |
+| `merge(other)` | Raises by a batch of another tally's standings. | Sorts the other's keys, and walks the buckets once |
 | `remove(key)` | Drops a key, and returns the count that it had, or none. | Constant |
 | `count(key)` | Returns a key's count, or zero. | Constant |
 | `size()`, `is_empty()` | Say how many keys there are. | Constant |
 | `highest()`, `lowest()` | Return the extreme counts, or none if there are no keys. | Constant |
 | `leaders()`, `laggards()` | Go through the keys at those counts. | Constant for each key |
+| `standings()` | Goes through each `(key, count)`, highest first. | Constant for each key |
 | `ascending()`, `descending()` | Go through the buckets. Each has a `count`, a `size` and `keys()`. | Constant for each bucket |
 | `keys_at(count)`, `size_at(count)` | Go through the keys at a count, or say how many there are. | Walks the buckets from the extreme whose count is nearer |
 | `lower_all(amount = 1)` | Lowers every count, and returns the keys that ran out, lowest first. | Constant for each key returned |
 
 - Tied keys always come in the order that they reached their count, from above or from below.
+- An amount leaves the tally as that many steps would, so an amount of zero changes nothing.
+- A count can be up to 2^63 - 1. A raise, batch or merge that would pass that is refused, and so is
+  a batch with a negative amount. A refusal changes nothing. `BadEntry` has the `position` of the
+  first entry that can't be applied, from 0, and its `reason`, which is `:too_high` or `:negative`.
 - The calls that go through keys or buckets return iterators, which borrow the tally. Use `first()`
-  for one key, and `list()` for a copy of the keys that you can hold while you change the tally.
+  for one key, and `list()` for a copy that you can hold while you change the tally.
 - If one key is far ahead of the rest, `keys_at` and `size_at` walk up from the lowest, even for the
   runners-up. To read the top few counts, use `descending()`.
+- Raising a new key walks up from the lowest bucket. With many buckets, a batch is much quicker than
+  raising its entries one by one.
 - Passing a Str for a Text key copies it for the call. Passing a Text doesn't.
 - The times are expected, as a Map's are, and hold for each single call. The exception is that a
-  step may pause to grow the tally's tables, when it holds more keys or buckets than it ever has.
+  call may pause to grow the tally's tables, when it holds more keys or buckets than it ever has.
 - A key is freed by the call in which it leaves, and the tables keep their size. The list that
   `lower_all` returns is yours.
 
@@ -71,52 +105,76 @@ bench/pauses/main.stet replaces a million text keys, five million times. The lon
 takes 0.2 to 0.7 ms, and test/pauses.stet finds no slow step that recurs from run to run. Build a
 benchmark with `stet build FILE -o tmp/bench`.
 
+Raising 9,106 clients by the bytes of 100,000 responses takes 0.2 s one by one, or 4 ms as a batch,
+and restoring that tally takes 3 ms. test/million.stet gives a batch of a million keys with
+different counts, restores a copy and merges it in, which takes about a second in all.
+
 ## What's proved
 - A step changes its key's count by exactly one, but never below zero, and `remove` makes it zero.
   Every other key keeps its count and its place in line.
+- `raise` and `lower` change their key's count by exactly the amount, but never below zero, and
+  leave every other key alone. An amount of zero changes nothing.
+- A batch leaves the same counts and the same order of ties as raising each entry in turn.
+- A merge adds the other tally's counts. Its keys go behind the rest of their ties, in the order of
+  its standings.
+- A raise, batch or merge is refused exactly when a count would pass 2^63 - 1, or a batch has a
+  negative amount, and then it changes nothing. A refused batch gives its first bad entry. The
+  position that a refused merge gives is only tested.
+- The standings give each key once, with its count, highest first and with ties in order. Restoring
+  from them is never refused, and gives the same counts and the same order of ties.
 - Buckets come in count order, one for each count in use. None is empty, each has exactly the keys
   with its count, and its size is their number. So each key is in exactly one.
 - `highest` and `lowest` are the true extremes. `leaders`, `laggards` and `keys_at` give exactly the
   keys at their count, once each, and `size_at` gives their number.
-- A key that steps goes behind all those that it then ties with, and keys are listed in that order.
+- A key that steps, or is raised or lowered, goes behind all those that it then ties with, and keys
+  are listed in that order.
 - `lower_all` returns exactly the keys that ran out, once each and in order. It lowers the rest by
   the amount, and keeps their order.
 - `size` is the number of keys whose count is above zero, and `is_empty` is true if there are none.
 - A tally holds exactly the keys whose count is above zero. It has room for no more buckets than the
   most keys that it has counted at once.
-- No call hangs. Unless `amount` is negative, none panics before the tally has taken 2^63 - 1 steps
-  up, or has counted 2^32 - 1 keys at once.
+- No call hangs. None panics, unless `amount` is negative, a key steps up from 2^63 - 1, or the
+  tally has counted 2^32 - 1 keys at once. For a batch or a merge, the proof supposes that every
+  entry adds a key.
 
 These limits on work are proved too:
 - Every step and every `remove` looks at buckets and links at most ten times. Reading a count, the
-  size, an extreme, or an iterator's next key or bucket takes at most four looks.
+  size, an extreme, or an iterator's next key or bucket takes at most four looks, and the next of
+  the standings takes at most five.
+- `raise` and `lower` take at most two looks for each bucket between the old count and the new one,
+  and ten more.
+- A batch takes at most two looks for each of the tally's buckets, and ten for each entry. A merge
+  that isn't refused takes two for each bucket, fifteen for each of the other's keys, and six more.
 - `lower_all` takes at most four looks for each key that it returns, and four more.
 - `keys_at` and `size_at` take at most two looks for each count between theirs and the nearer
   extreme, and ten more.
 - `remove` never allocates, so it never stops to grow a table.
 
 **Where the proofs stop.** They're checked for Text keys, and most for Int keys too. The buckets and
-links don't depend on the key's type. They assume that std's Map and List are right, and that memory
-doesn't run out. A look is one of the calls that src/work.stet lists. So the limits on work leave
-out what the Map does, copying or freeing a key, growing a list, and any loop in src/ladder.stet or
-src/queues.stet that doesn't make those calls.
+links don't depend on the key's type. They assume that std's Map, List and sort are right, and that
+memory doesn't run out. A look is one of the calls that src/work.stet lists. So the limits on work
+leave out what a Map does, sorting a batch, copying or freeing a key, growing a list, and any loop
+that doesn't make those calls.
 
 **Only tested:**
 - That calls really take constant time. test/speed.stet times steps, reads and lowering beside 3,000
   buckets and 20,000 tied keys, after 3,000 other buckets have closed and 13,000 keys have left.
-  The times above were measured by hand.
+  It also times raises and lowerings that pass few buckets, and small batches and merges. The times
+  above were measured by hand.
+- That a large batch or merge is quick. test/million.stet has to take under ten seconds.
 - That no step pauses in a tally that has stopped growing. test/pauses.stet times each one while a
   million keys are replaced, and while smaller tallies drain and fill again.
 - That a key's memory is really freed. test/memory.stet fills and empties ten tallies, each with
   40 MB of keys, and has to stay under 100 MB. It peaks at 54 MB.
 - That a program which imports the package can be released. test/importer.sh releases and runs the
-  example above, on a copy of the package without the `must` lines in src/. slow/importer.sh adds
+  examples above, on a copy of the package without the `must` lines in src/. slow/importer.sh adds
   the whole package, and also makes every call with a key type of its own. It takes over a minute,
   so the gate doesn't run it. Run `sh slow/importer.sh` after any change to the code or its claims.
 
 The tests also compare every call with a plain list, on all short runs and on long random ones, and
-compare a server's load with a plain Map.
+compare a server's load with a plain Map. The plain list takes an amount one step at a time.
 
-**Checked at run time:** a negative `amount` panics, and so does a count that overflows, which takes
-about 2^63 steps up. A tally has room for 2^32 - 1 keys, as a Map does. A program that says
-`must not panic` can't call `increment`, but one that says `must only panic explicitly` can.
+**Checked at run time:** a negative `amount` panics in `raise`, `lower` and `lower_all`, and so does
+a step up from 2^63 - 1. A tally has room for 2^32 - 1 keys, as a Map does, and a call that adds one
+more panics. A program that says `must not panic` can't call `increment`, but one that says
+`must only panic explicitly` can.

@@ -3,6 +3,9 @@
 # importer's release checks generic code afresh, so it can fail while every proof here passes.
 set -eu
 
+# Prints README.md's first or second example.
+example() { awk -v n="$1" '/^```/ { fences++; next } fences == 2 * n - 1' "$package/README.md"; }
+
 package=$PWD
 program=$(mktemp -d)
 trap 'rm -rf "$program"' EXIT
@@ -11,10 +14,9 @@ mkdir src
 cp "$package/package.stet" .
 stet add "$package" counts/tally
 
-# The program begins with README.md's example. A release only checks the code that's reached, so it
-# goes on to make every call, with a key type of its own.
-sed -n '/^```stet$/,/^```$/p' "$package/README.md" \
-  | sed -e '/^```/d' -e 's/^fn main()/fn run_example()/' > src/main.stet
+# The program begins with README.md's first example. A release only checks the code that's reached,
+# so it goes on to make every call, with a key type of its own.
+example 1 | sed 's/^fn main()/fn run_example()/' > src/main.stet
 
 cat >> src/main.stet <<'END'
 
@@ -28,7 +30,12 @@ fn main() {
   c = Client { host: "bo", socket: 1 }
   var tally = Tally<Client>.new()
   for client in [a, a, a, b, b, c] { tally.increment(client) }
+  var restored = Tally<Client>.new()
+  restored.raise_batch(tally.standings().list())
+  restored.merge(tally)
   answers = [
+    restored.raise(c, 5) == 7 and restored.lower(a, 2) == 4,
+    restored.standings().list() == [(c, 7), (b, 4), (a, 4)],
     tally.decrement(a) == 2 and tally.count(a) == 2 and tally.size() == 3,
     tally.highest() == 2 and tally.lowest() == 1 and tally.size_at(2) == 2,
     tally.leaders().list() == [b, a] and tally.laggards().first() == c,

@@ -1,12 +1,15 @@
 #!/bin/sh
-# Releases and runs README.md's example as a new program that adds the package. An importer's
+# Releases and runs README.md's examples in a new project that adds the package. An importer's
 # release checks generic code afresh, so it can fail while every proof here passes.
 set -eu
+
+# Prints README.md's first or second example.
+example() { awk -v n="$1" '/^```/ { fences++; next } fences == 2 * n - 1' "$package/README.md"; }
 
 package=$PWD
 work=$(mktemp -d)
 trap 'rm -rf "$work"' EXIT
-mkdir -p "$work/tally" "$work/program/src"
+mkdir -p "$work/tally" "$work/program/src/saving"
 
 # `stet add` would take over a minute to prove the `must` lines in src/, so this copy leaves them
 # out. That code isn't generic, and `stet prove` covers it. slow/importer.sh adds the whole package.
@@ -17,7 +20,10 @@ for module in src/*.stet; do sed '/^must /d' "$module" > "$work/tally/$module"; 
 cd "$work/program"
 cp "$package/package.stet" .
 stet add "$work/tally" counts/tally
-sed -n '/^```stet$/,/^```$/p' "$package/README.md" | sed '/^```/d' > src/main.stet
+example 1 > src/main.stet
+example 2 > src/saving/main.stet
+stet needs src/saving/main.stet --fix  # A release has to list the file that it saves.
 stet release
 out/main > printed.txt
-printf '%s\n' bo ann "1 at 1" "2 at 2" "cy is gone" | diff - printed.txt
+out/saving >> printed.txt
+printf '%s\n' bo ann "1 at 1" "2 at 2" "cy is gone" "bo 4000" "ann 4000" | diff - printed.txt
