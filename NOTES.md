@@ -1,8 +1,7 @@
 # Notes
 
 ## Open questions about the spec
-- Should a raise, batch or merge that passes the limit of 2^32 - 1 keys be refused? The ticket says
-  only that the limit stays, so for now it panics, as a step up does.
+None.
 
 ## Rules that must always hold
 1. A step changes that key's count by exactly one, and nobody else's.
@@ -30,6 +29,12 @@
 13. Raising or lowering a key walks only the buckets between its old count and its new one. A batch
     or a merge takes about as long as sorting its entries, plus one walk through the buckets. None
     visits a key that it doesn't name. The standings take constant time for each key read.
+14. Halving makes every count exactly half of what it was, rounded down, and returns exactly the
+    keys that ran out.
+15. Halving never changes the order of the standings. Keys that it brings to one count reach that
+    count together, so rule 4 puts none of them first, and those that had more stay ahead.
+16. Halving is never refused and never panics. Its time may grow with the number of keys, but not
+    with the size of their counts.
 
 ## Other rules
 - `lower_all` lowers by one unless it's given another amount, and a key whose count would pass zero
@@ -45,3 +50,5 @@
 - In a batch, a key's place among its ties comes from its last entry with an amount above zero.
 - A refused merge gives a position too, which is in the other tally's standings.
 - A tally can be merged into itself, which doubles every count.
+- A raise, batch or merge that passes the limit of 2^32 - 1 keys panics, as a step up does, and
+  isn't refused.
