@@ -228,35 +228,7 @@ pub fn Tally.lower_all(edit self, amount: Amount = 1) -> List<K> {
   // Its work depends only on how many keys it returns.
   claim visits() <= 4 * result.size + 4
 
-  var ran_out = List<K>()
-  while @counts.first_up_to(amount) is some(slot) {
-    invariant @counts.is_valid() and @counts.size() == @keys.size
-    invariant @counts.bucket_room() == old @counts.bucket_room()
-    invariant every key: K {
-      if ran_out.has(key) { @count(key) == 0 } else { @keeps(key, old self) }
-    }
-
-    invariant every key in ran_out { 0 < (old self).count(key) <= amount }
-    invariant (old self).is_ranked(ran_out)
-    invariant every gone in ran_out {
-      every key: K { @count(key) == 0 or (old self).ranks_before(gone, key) }
-    }
-
-    invariant visits() <= 4 * ran_out.size
-    decreases @keys.size
-
-    key: K = @keys.key_at(slot)
-
-    // The key that's first now was ahead of these on entry too. Saying so makes the proof quick.
-    prove every other: K {
-      other == key or @count(other) == 0 or (old self).ranks_before(key, other)
-    }
-
-    @counts.swap_remove(slot)
-    @keys.swap_remove(key)
-    ran_out.push(key)
-  }
-
+  ran_out = @remove_up_to(amount)
   @counts.lower_all(amount)
   ran_out
 }
@@ -349,6 +321,52 @@ pub fn Tally.standings(self) -> Standings<K> {
   claim visits() <= 1
 
   Standings { tally: self, slot: @counts.queues.first(@counts.ladder.highest()) }
+}
+
+// Removes and returns the keys whose count is no more than a limit, in order of rank.
+fn Tally.remove_up_to(edit self, limit: Amount) -> List<K> {
+  claim every key: K { result.has(key) == (0 < (old self).count(key) <= limit) }
+  claim (old self).is_ranked(result)
+  claim every key: K {
+    if result.has(key) { @count(key) == 0 } else { @keeps(key, old self) }
+  }
+
+  claim every slot in 0..@counts.size() { @counts.count_of(slot) > limit }
+  claim @keys.size == old @keys.size - result.size
+  claim @counts.bucket_room() == old @counts.bucket_room()
+  claim visits() <= 4 * result.size + 4
+
+  var ran_out = List<K>()
+  while @counts.first_up_to(limit) is some(slot) {
+    invariant @counts.is_valid() and @counts.size() == @keys.size
+    invariant @keys.size == old @keys.size - ran_out.size
+    invariant @counts.bucket_room() == old @counts.bucket_room()
+    invariant every key: K {
+      if ran_out.has(key) { @count(key) == 0 } else { @keeps(key, old self) }
+    }
+
+    invariant every key in ran_out { 0 < (old self).count(key) <= limit }
+    invariant (old self).is_ranked(ran_out)
+    invariant every gone in ran_out {
+      every key: K { @count(key) == 0 or (old self).ranks_before(gone, key) }
+    }
+
+    invariant visits() <= 4 * ran_out.size
+    decreases @keys.size
+
+    key: K = @keys.key_at(slot)
+
+    // The key that's first now was ahead of these on entry too. Saying so makes the proof quick.
+    prove every other: K {
+      other == key or @count(other) == 0 or (old self).ranks_before(key, other)
+    }
+
+    @counts.swap_remove(slot)
+    @keys.swap_remove(key)
+    ran_out.push(key)
+  }
+
+  ran_out
 }
 
 // Returns a key's bucket, which is the ground if it isn't in the tally.
