@@ -233,6 +233,15 @@ pub fn Tally.lower_all(edit self, amount: Amount = 1) -> List<K> {
   ran_out
 }
 
+// Halves every count, rounding down, and removes and returns the keys that ran out, in their usual
+// order. The rest keep their order in the standings, so of two keys that become tied, the one that
+// had more comes first. Its time depends only on how many keys there are.
+pub fn Tally.halve(edit self) -> List<K> {
+  ran_out = @remove_up_to(1)
+  @counts.halve()
+  ran_out
+}
+
 // Returns the highest count, or none if the tally is empty.
 pub fn Tally.highest(self) -> Int? {
   claim every key: K { @count(key) <= (result else 0) }

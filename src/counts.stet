@@ -160,6 +160,27 @@ pub fn Counts.lower_all(edit self, amount: Int) {
   @ladder.lower_all(amount)
 }
 
+// Halves every count, rounding down. None of them may be one.
+pub fn Counts.halve(edit self) {
+  proved require @is_valid()
+  proved require every slot in 0..@size() { @count_of(slot) > 1 }
+
+  // Going from the lowest up keeps the buckets in order all along.
+  var bucket = @ladder.lowest()
+  while bucket != ground {
+    higher = @ladder.higher(bucket)
+    half = @ladder.count(bucket) / 2
+    if @ladder.count(higher) / 2 == half {
+      // These slots stood behind the higher bucket's, and still do when they're tied.
+      @transfer_all(bucket, higher)
+    } else {
+      @ladder.relabel(bucket, half)
+    }
+
+    bucket = higher
+  }
+}
+
 // Gives a slot a count that's next to its own. `neighbor` is the next bucket in that direction, and
 // `below` is the lower of that one and the slot's.
 inline fn Counts.slide(edit self, slot: Slot, count: Int, neighbor: BucketId, below: BucketId) {
@@ -223,6 +244,15 @@ inline fn Counts.transfer(edit self, slot: Slot, to: BucketId) {
   @queues.move(slot, to)
   proof size_is_zero_if_empty(@queues, bucket)
   if @queues.size(bucket) == 0 { @ladder.close(bucket) }
+}
+
+// Moves a bucket's slots to the back of another, in order, and closes it.
+fn Counts.transfer_all(edit self, from: BucketId, to: BucketId) {
+  proved require @is_valid() and @ladder.is_open(from) and @ladder.is_open(to)
+  proved require from != ground and to != ground and from != to
+
+  @queues.move_all(from, to)
+  @ladder.close(from)
 }
 
 fn Counts.open_above(edit self, lower: BucketId, count: Int) -> BucketId {

@@ -89,6 +89,13 @@ pub fn Queues.move(edit self, slot: Slot, queue: QueueId) {
   @link_last(slot, queue)
 }
 
+// Moves all of a queue's slots to the back of another, in order.
+pub fn Queues.move_all(edit self, from: QueueId, to: QueueId) {
+  proved require @is_valid() and from < @queue_count() and to < @queue_count() and from != to
+
+  for _ in 0..@size(from) { @move(@first(from), to) }
+}
+
 // Removes a slot. The highest slot takes its number, and keeps its own place in line.
 pub fn Queues.swap_remove(edit self, slot: Slot) {
   proved require @is_valid() and slot < @slot_count()

@@ -14,7 +14,7 @@ fn Queues.slots(self, queue: QueueId) -> List<Slot> {
 type SmallQueue = u32 where it < 3
 
 // A step's u8 picks one of the slots that there are.
-type Step = push(SmallQueue) | move(u8, SmallQueue) | remove(u8)
+type Step = push(SmallQueue) | move(u8, SmallQueue) | move_all(SmallQueue, SmallQueue) | remove(u8)
 
 test "the queues agree with plain lists" (start: List<SmallQueue>, steps: List<Step>) {
   var queues = Queues.new(), model = List.filled(3, List<Slot>())
@@ -31,6 +31,11 @@ test "the queues agree with plain lists" (start: List<SmallQueue>, steps: List<S
         queues.move(slot, queue)
         for edit line in model { line.retain(other => other != slot) }
         model[queue].push(slot)
+      }
+      :move_all(from, to) => if from != to {
+        queues.move_all(from, to)
+        moved = replace(edit model[from], [])
+        model[to].extend(moved)
       }
       :remove(pick) => if total > 0 {
         slot = Slot(Int(pick) % total)

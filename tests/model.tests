@@ -6,7 +6,7 @@ import tally { Bucket, Tally }
 
 data Row { key: Int, count: Int }
 
-// The keys above zero, in the order of their latest steps.
+// The keys above zero. Those that are tied are in their usual order.
 type Model { rows: List<Row> = [] }
 
 fn Model.count(self, key: Int) -> Int { @rows.first_where(row => row.key == key)?.count else 0 }
@@ -39,6 +39,7 @@ type Step =
   | batch(List<(Int, Int)>)
   | merge(List<(Int, Int)>)
   | restore
+  | halve
 
 fn take_step(edit tally: Tally<Int>, edit model: Model, step: Step) {
   match step {
@@ -85,6 +86,11 @@ fn take_step(edit tally: Tally<Int>, edit model: Model, step: Step) {
       saved = tally.standings().list()
       tally = Tally<Int>.new()
       tally.raise_batch(saved)
+    }
+    :halve => {
+      halved = model.standings().map(((key, count)) => Row { key, count: count / 2 })
+      model.rows = halved.filter(row => row.count > 0)
+      expect tally.halve() == halved.filter(row => row.count == 0).map(row => row.key)
     }
   }
 }
@@ -136,7 +142,7 @@ test "every short run on three keys agrees with a plain list" {
 }
 
 test "every short run of amounts agrees with a plain list" {
-  var steps: List<Step> = [:lower_all(1)]
+  var steps: List<Step> = [:lower_all(1), :halve]
   for key in 0..3 {
     for amount in 0..=3 { steps.extend([:raise(key, amount), :lower(key, amount)]) }
   }
@@ -169,7 +175,7 @@ test "long random runs with amounts agree with a plain list" (seed: u32, size: u
   key_count = 1 + Int(size) % 16
   for _ in 0..150 {
     (key, amount) = (rng.below(key_count), rng.below(8))
-    step: Step = match rng.below(15) {
+    step: Step = match rng.below(16) {
       0 => :remove(key)
       1 => :lower_all(amount)
       2 => :up(key)
@@ -178,6 +184,7 @@ test "long random runs with amounts agree with a plain list" (seed: u32, size: u
       7 => :batch(List.filled_by(rng.below(12), _ => (rng.below(key_count), rng.below(4))))
       8 => :merge(List.filled_by(rng.below(8), _ => (rng.below(key_count), rng.below(4))))
       9 => :restore
+      10 => :halve
       else => :raise(key, amount)
     }
 
@@ -212,5 +219,24 @@ test "a batch of huge amounts is applied as single raises are, or refused" (seed
     if bad is none { model = raised }
     expect tally.standings().list() == model.standings()
     take_step(edit tally, edit model, :lower_all(amounts[rng.below(amounts.size)]))
+  }
+}
+
+// The counts are close together, so that many buckets join. They start from a ground that has
+// wrapped around, or is about to.
+test "halving again and again agrees with a plain list, at any height" (seed: u32) {
+  var rng = random.new(seed), tally = Tally<Int>.new(), model = Model {}
+  for base in [0, 1 << 32, 1 << 62, Int.max_value() - 20] {
+    take_step(edit tally, edit model, :lower_all(Int.max_value() - rng.below(40)))
+    for key in 0..30 {
+      count = base + rng.below(21)
+      model.set(key, count)
+      tally.raise(key, count)
+    }
+
+    while not model.rows.is_empty() {
+      take_step(edit tally, edit model, :halve)
+      expect tally.standings().list() == model.standings()
+    }
   }
 }
