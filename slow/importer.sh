@@ -36,6 +36,7 @@ fn main() {
   answers = [
     restored.raise(c, 5) == 7 and restored.lower(a, 2) == 4,
     restored.standings().list() == [(c, 7), (b, 4), (a, 4)],
+    restored.halve().is_empty() and restored.halve().is_empty() and restored.halve() == [c, b, a],
     tally.decrement(a) == 2 and tally.count(a) == 2 and tally.size() == 3,
     tally.highest() == 2 and tally.lowest() == 1 and tally.size_at(2) == 2,
     tally.leaders().list() == [b, a] and tally.laggards().first() == c,
