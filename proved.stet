@@ -87,6 +87,23 @@ pub fn lower(edit tally: Tally<Text>, amount: Amount) -> List<Text> {
   tally.lower_all(amount)
 }
 
+// Halving never drops a key silently, reports one that's still counted, or lets one key's count
+// overtake another's.
+pub fn fade(edit tally: Tally<Text>) -> List<Text> {
+  claim every key: Text {
+    ((old tally).count(key) > 0) == (tally.count(key) > 0 or result.has(key))
+  }
+
+  claim every key in result { tally.count(key) == 0 and result.count_of(key) == 1 }
+  claim every a: Text {
+    every b: Text {
+      if (old tally).count(a) >= (old tally).count(b) { tally.count(a) >= tally.count(b) }
+    }
+  }
+
+  tally.halve()
+}
+
 // Restoring loses nothing: it's never refused, and the counts and the order of ties are the same.
 // Those are all that any call's answer depends on.
 pub fn restore(original: Tally<Text>) -> Tally<Text> {

@@ -237,6 +237,20 @@ pub fn Tally.lower_all(edit self, amount: Amount = 1) -> List<K> {
 // order. The rest keep their order in the standings, so of two keys that become tied, the one that
 // had more comes first. Its time depends only on how many keys there are.
 pub fn Tally.halve(edit self) -> List<K> {
+  claim every key: K { @count(key) == (old self).count(key) / 2 }
+  claim every key: K { result.has(key) == ((old self).count(key) == 1) }
+  claim (old self).is_ranked(result)
+  claim every a: K {
+    every b: K {
+      if @count(a) > 0 and @count(b) > 0 { @stands_before(a, b) == (old self).stands_before(a, b) }
+    }
+  }
+
+  // Its work depends only on how many keys there are.
+  claim visits() <= 5 * (old self).size() + 4
+  claim never panics
+  claim terminates
+
   ran_out = @remove_up_to(1)
   @counts.halve()
   ran_out

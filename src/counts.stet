@@ -4,7 +4,10 @@
 must only panic explicitly
 
 import ./ladder { BucketId, Ladder, ground, too_many_keys }
-import ./queues { Queues, Slot, is_alone_or_not, no_slot, queues_have_slots, size_is_zero_if_empty }
+import ./queues {
+  Queues, Slot, is_alone_or_not, no_slot, queues_have_slots, size_counts_slots,
+  size_is_zero_if_empty,
+}
 import ./work { visits }
 
 pub type Counts { pub readonly ladder: Ladder, pub readonly queues: Queues }
@@ -164,11 +167,26 @@ pub fn Counts.lower_all(edit self, amount: Int) {
 pub fn Counts.halve(edit self) {
   proved require @is_valid()
   proved require every slot in 0..@size() { @count_of(slot) > 1 }
+  claim @is_valid() and @size() == old @size() and @bucket_room() == old @bucket_room()
+  claim every slot in 0..@size() { @count_of(slot) == (old self).count_of(slot) / 2 }
+  claim @keeps_standings(old self)
+  claim visits() <= 5 * @size()
 
   // Going from the lowest up keeps the buckets in order all along.
   var bucket = @ladder.lowest()
+  proof has_a_slot(self, bucket)
   while bucket != ground {
+    invariant @is_valid() and @size() == old @size() and @bucket_room() == old @bucket_room()
+    invariant @ladder.is_open(bucket) and @is_halved_below(@reach(bucket), old self)
+    invariant @keeps_standings(old self)
+    invariant bucket == ground or (old self).is_in_use(@reach(bucket))
+    invariant visits() <= 5 * (old self).number_below(@reach(bucket))
+    decreases (1 << 63) - @reach(bucket)
+
     higher = @ladder.higher(bucket)
+    proof has_a_slot(self, @ladder.lower(bucket))
+    proof has_a_slot(self, higher)
+    proof passes_slots(self, old self, bucket, @reach(higher))
     half = @ladder.count(bucket) / 2
     if @ladder.count(higher) / 2 == half {
       // These slots stood behind the higher bucket's, and still do when they're tied.
@@ -250,8 +268,25 @@ inline fn Counts.transfer(edit self, slot: Slot, to: BucketId) {
 fn Counts.transfer_all(edit self, from: BucketId, to: BucketId) {
   proved require @is_valid() and @ladder.is_open(from) and @ladder.is_open(to)
   proved require from != ground and to != ground and from != to
+  proved require @ladder.higher(from) == to
+  claim @is_valid() and @size() == old @size() and @bucket_room() == old @bucket_room()
+  claim @ladder.is_open(to) and @ladder.count_of(to) == (old @ladder).count_of(to)
+  claim every slot in 0..@size() {
+    was = (old self).count_of(slot)
+    @count_of(slot) == if was == (old @ladder).count_of(from) { @ladder.count_of(to) } else { was }
+  }
+
+  claim @keeps_standings(old self)
+  claim visits() <= (old @queues).size(from) + 1
 
   @queues.move_all(from, to)
+  prove every bucket in 1..@ladder.capacity() {
+    if bucket != from and @ladder.is_open(bucket) { not @queues.is_empty(bucket) }
+  } by {
+    first = (old @queues).first(BucketId(bucket))
+    prove first < @size() and @queues.home(first) == bucket
+  }
+
   @ladder.close(from)
 }
 
@@ -279,6 +314,45 @@ pub spec fn Counts.count_of(self, slot: Int) -> Int { @ladder.count_of(@queues.h
 pub spec fn Counts.ranks_before(self, a: Int, b: Int) -> Bool {
   @count_of(a) < @count_of(b)
     or (@count_of(a) == @count_of(b) and @queues.arrival(a) < @queues.arrival(b))
+}
+
+// A higher count stands first, and then an earlier arrival.
+pub spec fn Counts.stands_before(self, a: Int, b: Int) -> Bool {
+  @count_of(a) > @count_of(b)
+    or (@count_of(a) == @count_of(b) and @queues.arrival(a) < @queues.arrival(b))
+}
+
+pub spec fn Counts.keeps_standings(self, before: Counts) -> Bool {
+  every a in 0..@size() {
+    every b in 0..@size() { @stands_before(a, b) == before.stands_before(a, b) }
+  }
+}
+
+spec fn Counts.is_in_use(self, count: Int) -> Bool {
+  any slot in 0..@size() { @count_of(slot) == count }
+}
+
+// How many slots have a count below this one.
+spec fn Counts.number_below(self, count: Int) -> Int {
+  range_list(0, @size()).count(slot => @count_of(slot) < count)
+}
+
+// The count that a walk up the ladder has come to. Back at the ground, it has passed them all.
+spec fn Counts.reach(self, bucket: Int) -> Int {
+  if bucket == ground { 1 << 63 } else { @ladder.count_of(bucket) }
+}
+
+// The counts below `reach` have been halved. The rest are as they were, except that slots may have
+// joined those at `reach`, if they have the same half.
+spec fn Counts.is_halved_below(self, reach: Int, before: Counts) -> Bool {
+  every slot in 0..@size() {
+    (count, was) = (@count_of(slot), before.count_of(slot))
+    if count < reach {
+      count == was / 2 and count < reach / 2
+    } else {
+      count == was or (count == reach and was == reach - 1 and reach % 2 == 1)
+    }
+  }
 }
 
 // The slot has the count and the place in line that a slot had before.
@@ -317,4 +391,27 @@ proof fn open_buckets_have_slots(counts: Counts) {
   claim if counts.ladder.is_all_open() { counts.bucket_room() <= counts.size() }
 
   if counts.ladder.is_all_open() { queues_have_slots(counts.queues, counts.ladder.capacity()) }
+}
+
+proof fn has_a_slot(counts: Counts, bucket: BucketId) {
+  require counts.is_valid(), counts.ladder.is_open(bucket)
+  claim bucket == ground or counts.is_in_use(counts.ladder.count_of(bucket))
+
+  first = counts.queues.first(bucket)
+  prove bucket == ground or (first < counts.size() and counts.queues.home(first) == bucket)
+}
+
+// A halving pays for each bucket with the slots that began there. One with an even count has no
+// others, so no slot is moved twice.
+proof fn passes_slots(counts: Counts, before: Counts, bucket: BucketId, next: Int) {
+  require counts.is_valid(), counts.ladder.is_open(bucket), counts.size() == before.size()
+
+  spec count = counts.ladder.count_of(bucket)
+
+  require counts.is_halved_below(count, before), before.is_in_use(count), count < next
+
+  spec passed = before.number_below(next) - before.number_below(count)
+  claim passed >= 1 and (count % 2 == 1 or passed >= counts.queues.size(bucket))
+
+  size_counts_slots(counts.queues, bucket)
 }

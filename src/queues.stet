@@ -5,6 +5,8 @@
 
 must only panic explicitly
 
+import ./work { visits }
+
 pub type Slot = u32
 pub type QueueId = u32
 
@@ -92,8 +94,21 @@ pub fn Queues.move(edit self, slot: Slot, queue: QueueId) {
 // Moves all of a queue's slots to the back of another, in order.
 pub fn Queues.move_all(edit self, from: QueueId, to: QueueId) {
   proved require @is_valid() and from < @queue_count() and to < @queue_count() and from != to
+  claim @is_valid() and @queue_count() == old @queue_count() and @slot_count() == old @slot_count()
+  claim @is_empty(from) and @has_moved_front(from, to, old self)
+  claim visits() <= (old self).size(from) + 1
 
-  for _ in 0..@size(from) { @move(@first(from), to) }
+  for moved in 0..@size(from) {
+    invariant @is_valid() and @queue_count() == old @queue_count()
+    invariant @slot_count() == old @slot_count() and @size(from) == (old self).size(from) - moved
+    invariant @has_moved_front(from, to, old self)
+    invariant visits() <= moved + 1
+
+    proof size_is_zero_if_empty(self, from)
+    @move(@first(from), to)
+  }
+
+  proof size_is_zero_if_empty(self, from)
 }
 
 // Removes a slot. The highest slot takes its number, and keeps its own place in line.
@@ -197,6 +212,23 @@ pub spec fn Queues.has_removed(self, slot: Int, before: Queues) -> Bool {
     }
 }
 
+// Some slots from the front of one queue have gone to the back of another, in order. No other slot
+// has moved.
+pub spec fn Queues.has_moved_front(self, from: Int, to: Int, before: Queues) -> Bool {
+  every slot in 0..@slot_count() {
+    if before.home(slot) == from and @home(slot) == to {
+      every other in 0..@slot_count() {
+        if before.home(other) == to
+            or (before.home(other) == from and before.arrival(other) < before.arrival(slot)) {
+          @home(other) == to and @arrival(other) < @arrival(slot)
+        }
+      }
+    } else {
+      @keeps(slot, before, slot)
+    }
+  }
+}
+
 spec fn History.with_arrival(self, slot: Int) -> History {
   History { now: @now + 1, arrivals: @arrivals.with_item_at(slot, @now) }
 }
@@ -272,6 +304,12 @@ spec fn Queues.are_in_order(self, a: Int, b: Int) -> Bool {
 pub proof fn size_is_zero_if_empty(queues: Queues, queue: QueueId) {
   require queues.is_valid(), queue < queues.queue_count()
   claim (queues.size(queue) == 0) == queues.is_empty(queue)
+}
+
+pub proof fn size_counts_slots(queues: Queues, queue: QueueId) {
+  require queues.is_valid(), queue < queues.queue_count()
+  claim queues.size(queue)
+    == range_list(0, queues.slot_count()).count(slot => queues.home(slot) == queue)
 }
 
 pub proof fn is_alone_or_not(queues: Queues, slot: Slot) {
