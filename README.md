@@ -70,8 +70,11 @@ tally holds only the keys whose count is above zero.
 | `ascending()`, `descending()` | Go through the buckets. Each has a `count`, a `size` and `keys()`. | Constant for each bucket |
 | `keys_at(count)`, `size_at(count)` | Go through the keys at a count, or say how many there are. | Walks the buckets from the extreme whose count is nearer |
 | `lower_all(amount = 1)` | Lowers every count, and returns the keys that ran out, lowest first. | Constant for each key returned |
+| `halve()` | Halves every count, rounding down, and returns the keys that ran out, which are those that were at one. | Constant for each key in the tally, whatever its count |
 
 - Tied keys always come in the order that they reached their count, from above or from below.
+- Halving lets old counts fade, and keeps the order of the standings. So when 7 and 6 both become 3,
+  the keys that had 7 come first. It's never refused and never panics.
 - An amount leaves the tally as that many steps would, so an amount of zero changes nothing.
 - A count can be up to 2^63 - 1. A raise, batch or merge that would pass that is refused, and so is
   a batch with a negative amount. A refusal changes nothing. `BadEntry` has the `position` of the
@@ -86,7 +89,7 @@ tally holds only the keys whose count is above zero.
 - The times are expected, as a Map's are, and hold for each single call. The exception is that a
   call may pause to grow the tally's tables, when it holds more keys or buckets than it ever has.
 - A key is freed by the call in which it leaves, and the tables keep their size. The list that
-  `lower_all` returns is yours.
+  `lower_all` or `halve` returns is yours.
 
 ## Speed
 bench/server/main.stet opens and closes twenty million connections. It reads the extremes and the
@@ -109,6 +112,8 @@ Raising 9,106 clients by the bytes of 100,000 responses takes 0.2 s one by one, 
 and restoring that tally takes 3 ms. test/million.stet gives a batch of a million keys with
 different counts, restores a copy and merges it in, which takes about a second in all.
 
+Halving a million Int keys takes 5 to 15 ms, or 80 ms if they all run out.
+
 ## What's proved
 - A step changes its key's count by exactly one, but never below zero, and `remove` makes it zero.
   Every other key keeps its count and its place in line.
@@ -130,6 +135,9 @@ different counts, restores a copy and merges it in, which takes about a second i
   are listed in that order.
 - `lower_all` returns exactly the keys that ran out, once each and in order. It lowers the rest by
   the amount, and keeps their order.
+- `halve` makes every count exactly half of what it was, rounded down, and returns exactly the keys
+  that ran out, once each and in order. The rest keep their order in the standings. It never panics,
+  even in a tally that's full.
 - `size` is the number of keys whose count is above zero, and `is_empty` is true if there are none.
 - A tally holds exactly the keys whose count is above zero. It has room for no more buckets than the
   most keys that it has counted at once.
@@ -146,6 +154,7 @@ These limits on work are proved too:
 - A batch takes at most two looks for each of the tally's buckets, and ten for each entry. A merge
   that isn't refused takes two for each bucket, fifteen for each of the other's keys, and six more.
 - `lower_all` takes at most four looks for each key that it returns, and four more.
+- `halve` takes at most five looks for each key that the tally had, and four more.
 - `keys_at` and `size_at` take at most two looks for each count between theirs and the nearer
   extreme, and ten more.
 - `remove` never allocates, so it never stops to grow a table.
@@ -162,10 +171,12 @@ that doesn't make those calls.
   It also times raises and lowerings that pass few buckets, and small batches and merges. The times
   above were measured by hand.
 - That a large batch or merge is quick. test/million.stet has to take under ten seconds.
+- That a large halving is quick. test/halving.stet halves a million keys once, and then halves
+  another million from the largest counts down to nothing. Each has to take under ten seconds.
 - That no step pauses in a tally that has stopped growing. test/pauses.stet times each one while a
   million keys are replaced, and while smaller tallies drain and fill again.
-- That a key's memory is really freed. test/memory.stet fills and empties ten tallies, each with
-  40 MB of keys, and has to stay under 100 MB. It peaks at 54 MB.
+- That a key's memory is really freed. test/memory.stet fills and empties 15 tallies, each with
+  40 MB of keys, and has to stay under 100 MB. It peaks at 60 MB.
 - That a program which imports the package can be released. test/importer.sh releases and runs the
   examples above, on a copy of the package without the `must` lines in src/. slow/importer.sh adds
   the whole package, and also makes every call with a key type of its own. It takes over a minute,
