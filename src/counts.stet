@@ -396,9 +396,6 @@ proof fn open_buckets_have_slots(counts: Counts) {
 proof fn has_a_slot(counts: Counts, bucket: BucketId) {
   require counts.is_valid(), counts.ladder.is_open(bucket)
   claim bucket == ground or counts.is_in_use(counts.ladder.count_of(bucket))
-
-  first = counts.queues.first(bucket)
-  prove bucket == ground or (first < counts.size() and counts.queues.home(first) == bucket)
 }
 
 // A halving pays for each bucket with the slots that began there. One with an even count has no

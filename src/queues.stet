@@ -99,16 +99,14 @@ pub fn Queues.move_all(edit self, from: QueueId, to: QueueId) {
   claim visits() <= (old self).size(from) + 1
 
   for moved in 0..@size(from) {
-    invariant @is_valid() and @queue_count() == old @queue_count()
     invariant @slot_count() == old @slot_count() and @size(from) == (old self).size(from) - moved
+
+    // Those that have moved so far were the earliest, so the next one belongs behind them.
     invariant @has_moved_front(from, to, old self)
-    invariant visits() <= moved + 1
 
     proof size_is_zero_if_empty(self, from)
     @move(@first(from), to)
   }
-
-  proof size_is_zero_if_empty(self, from)
 }
 
 // Removes a slot. The highest slot takes its number, and keeps its own place in line.
