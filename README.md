@@ -126,15 +126,16 @@ Halving a million Int keys takes 5 to 15 ms, or 80 ms if they all run out.
   negative amount, and then it changes nothing. A refused batch gives its first bad entry. The
   position that a refused merge gives is only tested.
 - The standings give each key once, with its count, highest first and with ties in order. Restoring
-  from them is never refused, and gives the same counts and the same order of ties.
+  an empty tally from them is never refused, and gives the same counts and the same order of ties.
+  Saving them to a file and reading it back is only tested.
 - Buckets come in count order, one for each count in use. None is empty, each has exactly the keys
   with its count, and its size is their number. So each key is in exactly one.
 - `highest` and `lowest` are the true extremes. `leaders`, `laggards` and `keys_at` give exactly the
   keys at their count, once each, and `size_at` gives their number.
 - A key that steps, or is raised or lowered, goes behind all those that it then ties with, and keys
   are listed in that order.
-- `lower_all` returns exactly the keys that ran out, once each and in order. It lowers the rest by
-  the amount, and keeps their order.
+- `lower_all` returns exactly the keys that ran out, once each, lowest first and with ties in order.
+  It lowers the rest by the amount, and keeps their order.
 - `halve` makes every count exactly half of what it was, rounded down, and returns exactly the keys
   that ran out, once each and in order. The rest keep their order in the standings. It never panics,
   even in a tally that's full.
@@ -142,28 +143,31 @@ Halving a million Int keys takes 5 to 15 ms, or 80 ms if they all run out.
 - A tally holds exactly the keys whose count is above zero. It has room for no more buckets than the
   most keys that it has counted at once.
 - No call hangs. None panics, unless `amount` is negative, a key steps up from 2^63 - 1, or the
-  tally has counted 2^32 - 1 keys at once. For a batch or a merge, the proof supposes that every
-  entry adds a key.
+  tally has counted 2^32 - 1 keys at once. A batch or a merge is only proved not to panic if the
+  tally's keys and the entries together number fewer than that.
 
-These limits on work are proved too:
-- Every step and every `remove` looks at buckets and links at most ten times. Reading a count, the
-  size, an extreme, or an iterator's next key or bucket takes at most four looks, and the next of
-  the standings takes at most five.
+These limits on work are proved too. They count *looks*, each of which reads one bucket, or one
+key's place in its bucket.
+- Every step and every `remove` takes at most ten looks. Reading a count, the size, an extreme, or
+  an iterator's next key or bucket takes at most four, and the next of the standings at most five.
 - `raise` and `lower` take at most two looks for each bucket between the old count and the new one,
   and ten more.
 - A batch takes at most two looks for each of the tally's buckets, and ten for each entry. A merge
   that isn't refused takes two for each bucket, fifteen for each of the other's keys, and six more.
 - `lower_all` takes at most four looks for each key that it returns, and four more.
 - `halve` takes at most five looks for each key that the tally had, and four more.
-- `keys_at` and `size_at` take at most two looks for each count between theirs and the nearer
-  extreme, and ten more.
+- `keys_at` and `size_at` take at most two looks for each whole number between their count and the
+  nearer extreme, and ten more. That says little when counts are far apart, as counts of bytes are.
+  It isn't proved that they skip the numbers that no key has.
 - `remove` never allocates, so it never stops to grow a table.
 
-**Where the proofs stop.** They're checked for Text keys, and most for Int keys too. The buckets and
-links don't depend on the key's type. They assume that std's Map, List and sort are right, and that
-memory doesn't run out. A look is one of the calls that src/work.stet lists. So the limits on work
-leave out what a Map does, sorting a batch, copying or freeing a key, growing a list, and any loop
-that doesn't make those calls.
+**Where the proofs stop.** The proofs are checked for Text keys, and most for Int keys too, though
+the code for buckets is the same for every type of key. They assume that std's Map, List and sort
+are right, and that memory doesn't run out.
+
+A limit on looks isn't a limit on time. Only the calls that src/work.stet lists count as looks. That
+leaves out finding a key in the Map, sorting a batch, copying or freeing a key, growing a list, and
+any loop that doesn't make those calls.
 
 **Only tested:**
 - That calls really take constant time. test/speed.stet times steps, reads and lowering beside 3,000
@@ -187,5 +191,8 @@ compare a server's load with a plain Map. The plain list takes an amount one ste
 
 **Checked at run time:** a negative `amount` panics in `raise`, `lower` and `lower_all`, and so does
 a step up from 2^63 - 1. A tally has room for 2^32 - 1 keys, as a Map does, and a call that adds one
-more panics. A program that says `must not panic` can't call `increment`, but one that says
-`must only panic explicitly` can.
+more panics.
+
+**Code that says `must not panic`** can't rely on these proofs. Its release rejects every call on a
+tally that it's given, except `size` and `is_empty`, even those that are proved never to panic, such
+as `count` and `halve`. Say `must only panic explicitly` instead.
