@@ -92,9 +92,8 @@ fn Subject.make(edit self, call: Call) -> Bool {
     })
     :raise_and_lower_far =>
       tally.raise(@buckets, 1 << 60) > 1 << 60 and tally.lower(@buckets, 1 << 60) == highest
-    :raise_and_lower_past_many => tally.raise(0, count + 1) == count + 1
-      and tally.lower(0, count) == 1
-      and tally.remove(0) == 1
+    :raise_and_lower_past_many =>
+      tally.raise(0, count + 1) == count + 1 and tally.lower(0, count) == 1 and tally.remove(0) == 1
     :raise_in_the_crowd => tally.raise(0, lowest) == lowest and tally.lower(0, lowest) == 0
     :read_the_first_standings => tally.standings().get(2)?.1 == highest - 4
 
