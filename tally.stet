@@ -115,7 +115,10 @@ pub fn Tally.raise(edit self, key: K, amount: Amount) -> ignorable Int fails Too
 
   bucket = @bucket_of(key)
   count = @counts.ladder.count(bucket).checked_add(amount) else fail TooHigh {}
-  if amount > 0 { @place(key, count, bucket) }
+  if amount > 0 {
+    @place(key, count, @counts.ladder.at_or_below(count, bucket))
+  }
+
   count
 }
 
@@ -137,7 +140,7 @@ pub fn Tally.lower(edit self, key: K, amount: Amount) -> ignorable Int? {
     @counts.swap_remove(slot)
     @keys.swap_remove(key)
   } else if amount > 0 {
-    @counts.jump(slot, count, bucket)
+    @counts.jump(slot, count, @counts.ladder.at_or_below(count, bucket))
   }
 
   count
@@ -184,7 +187,8 @@ pub fn Tally.raise_batch(edit self, entries: [(K, Int)]) fails BadEntry {
 
     prove not is_reached(targets, at, target.position)
     proof more_are_above(@counts.ladder, @counts.ladder.count_of(bucket), target.count)
-    bucket = @place(entries[target.position].0, target.count, bucket)
+    below = @counts.ladder.at_or_below(target.count, bucket)
+    bucket = @place(entries[target.position].0, target.count, below)
   }
 }
 
@@ -400,23 +404,23 @@ fn Tally.bucket_of(self, key: K) -> BucketId {
   @counts.queues.queue_of(Slot(position))
 }
 
-// Puts a key last among those at a count, and returns their bucket. It walks there from `start`.
-fn Tally.place(edit self, key: K, count: Int, start: BucketId) -> ignorable BucketId {
-  proved require count > 0 and @counts.ladder.is_open(start)
+// Puts a key last among those at a count, and returns their bucket.
+fn Tally.place(edit self, key: K, count: Int, below: BucketId) -> ignorable BucketId {
+  proved require count > 0 and @counts.ladder.is_at_or_below(below, count)
   claim @count(key) == count and @is_last_of_its_ties(key)
   claim every other: K { other == key or @keeps(other, old self) }
   claim @counts.ladder.is_open(result) and @counts.ladder.count_of(result) == count
   claim old @keys.size <= @keys.size <= old @keys.size + 1
   claim @counts.bucket_room() <= max(old @counts.bucket_room(), @keys.size)
-  claim visits() <= 2 * (old self).buckets_between((old @counts.ladder).count_of(start), count) + 8
+  claim visits() <= 5
   claim if (old self).count(key) <= count {
     @counts.ladder.number_above(count) == (old @counts.ladder).number_above(count)
   }
 
   known = @keys.size
   position = @keys.position_or_insert(key, ())
-  if position < known { return @counts.jump(Slot(position), count, start) }
-  @counts.push_at(count, start)
+  if position < known { return @counts.jump(Slot(position), count, below) }
+  @counts.push_at(count, below)
 }
 
 fn Tally.keys_in(self, bucket: BucketId) -> Keys<K> {

@@ -79,40 +79,39 @@ pub inline fn Counts.step_down(edit self, slot: Slot) -> Int {
   count
 }
 
-// Adds a slot with the next number and any count, and returns its bucket. It walks there from
-// `start`.
-pub fn Counts.push_at(edit self, count: Int, start: BucketId) -> ignorable BucketId {
-  proved require @is_valid() and @size() < no_slot and count > 0 and @ladder.is_open(start)
+// Adds a slot with the next number and any count, and returns its bucket.
+pub fn Counts.push_at(edit self, count: Int, below: BucketId) -> ignorable BucketId {
+  proved require @is_valid() and @size() < no_slot and count > 0
+  proved require @ladder.is_at_or_below(below, count)
   claim @is_valid() and @size() == old @size() + 1
   claim @is_last_at(old @size(), count) and result == @queues.home(old @size())
   claim every slot in 0..old @size() { @keeps(slot, old self, slot) }
   claim @bucket_room() <= max(old @bucket_room(), @size())
   claim before too_many_keys() { (old @ladder).is_full() }
-  claim visits() <= 2 * (old @ladder).number_between((old @ladder).count_of(start), count) + 4
+  claim visits() <= 1
   claim @ladder.number_above(count) == (old @ladder).number_above(count)
 
-  below = @ladder.at_or_below(count, start)
   bucket = if @ladder.count(below) == count { below } else { @open_above(below, count) }
   @queues.push(bucket)
   proof open_buckets_have_slots(self)
   bucket
 }
 
-// Gives a slot any count above zero, and returns its new bucket. It walks there from `start`.
-pub fn Counts.jump(edit self, slot: Slot, count: Int, start: BucketId) -> ignorable BucketId {
-  proved require @is_valid() and slot < @size() and count > 0 and @ladder.is_open(start)
+// Gives a slot any count above zero, and returns its new bucket.
+pub fn Counts.jump(edit self, slot: Slot, count: Int, below: BucketId) -> ignorable BucketId {
+  proved require @is_valid() and slot < @size() and count > 0
+  proved require @ladder.is_at_or_below(below, count)
   claim @is_valid() and @size() == old @size()
   claim @is_last_at(slot, count) and result == @queues.home(slot)
   claim every other in 0..@size() { other == slot or @keeps(other, old self, other) }
   claim @bucket_room() <= max(old @bucket_room(), @size())
   claim before too_many_keys() { (old @ladder).is_full() }
-  claim visits() <= 2 * (old @ladder).number_between((old @ladder).count_of(start), count) + 8
+  claim visits() <= 5
   claim if (old self).count_of(slot) <= count {
     @ladder.number_above(count) == (old @ladder).number_above(count)
   }
 
   bucket = @queues.queue_of(slot)
-  below = @ladder.at_or_below(count, start)
   proof is_alone_or_not(@queues, slot)
   landed = if @ladder.count(below) == count {
     @transfer(slot, below)

@@ -102,8 +102,7 @@ pub fn Ladder.find(self, count: Int) -> BucketId {
 // walks there from `start`.
 pub fn Ladder.at_or_below(self, count: Int, start: BucketId) -> BucketId {
   proved require @is_valid() and @is_open(start) and count >= 0
-  claim @is_open(result)
-  claim @count_of(result) == count or @fits_between(result, count, @higher(result))
+  claim @is_at_or_below(result, count)
   claim visits() <= 2 * @number_between(@count_of(start), count) + 3
 
   spec above_start = @number_above(@count_of(start))
@@ -253,6 +252,12 @@ pub spec fn Ladder.number_between(self, a: Int, b: Int) -> Int {
 
 pub spec fn Ladder.fits_between(self, lower: Int, count: Int, higher: Int) -> Bool {
   @count_of(lower) < count and (higher == ground or count < @count_of(higher))
+}
+
+// The bucket is the highest whose count is no more than this one.
+pub spec fn Ladder.is_at_or_below(self, bucket: BucketId, count: Int) -> Bool {
+  @is_open(bucket)
+    and (@count_of(bucket) == count or @fits_between(bucket, count, @rungs[bucket].higher))
 }
 
 pub spec fn Ladder.keeps_all_but(self, before: Ladder, changed: Int) -> Bool {
