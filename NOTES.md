@@ -26,9 +26,11 @@ None.
     included.
 12. Any count up to 2^63 - 1 can be held, however much has been raised and lowered before. A step up
     panics on overflow only if that key's count is already 2^63 - 1.
-13. Raising or lowering a key walks only the buckets between its old count and its new one. A batch
-    or a merge takes about as long as sorting its entries, plus one walk through the buckets. None
-    visits a key that it doesn't name. The standings take constant time for each key read.
+13. The time to raise or lower a key doesn't grow in proportion to the buckets that it passes,
+    whatever order the keys came in and whatever has happened to the tally. One that passes few
+    buckets takes only a few looks. A batch or a merge takes about as long as sorting its entries,
+    plus one walk through the buckets. None visits a key that it doesn't name. The standings take
+    constant time for each key read.
 14. Halving makes every count exactly half of what it was, rounded down, and returns exactly the
     keys that ran out.
 15. Halving never changes the order of the standings. Keys that it brings to one count reach that
@@ -40,7 +42,6 @@ None.
 - `lower_all` lowers by one unless it's given another amount, and a key whose count would pass zero
   has run out. The list that it returns is the caller's.
 - A step down for a key that isn't counted changes nothing, and returns none.
-- `keys_at` and `size_at` may walk the buckets. There's to be no index of counts.
 - A program under `must not panic` needn't be able to call `increment`.
 - Lowering all counts isn't a step, so it doesn't change the order of tied keys. A key that steps
   to their count afterward goes behind them.

@@ -100,8 +100,8 @@ pub fn Tally.decrement(edit self, key: K) -> ignorable Int? {
   count
 }
 
-// Raises a key's count as that many steps up would, and returns the new count. It walks the buckets
-// between the old count and the new one.
+// Raises a key's count as that many steps up would, and returns the new count. It walks to a
+// nearby count, and searches for a far one.
 pub fn Tally.raise(edit self, key: K, amount: Amount) -> ignorable Int fails TooHigh {
   claim fails == ((old self).count(key) + amount > Int.max_value())
   claim if fails or amount == 0 { identical(self, old self) }
@@ -115,16 +115,14 @@ pub fn Tally.raise(edit self, key: K, amount: Amount) -> ignorable Int fails Too
 
   bucket = @bucket_of(key)
   count = @counts.ladder.count(bucket).checked_add(amount) else fail TooHigh {}
-  if amount > 0 {
-    @place(key, count, @counts.ladder.at_or_below(count, bucket))
-  }
+  if amount > 0 { @place(key, count, @counts.ladder.seek(count, bucket)) }
 
   count
 }
 
 // Lowers a key's count as that many steps down would, and returns the new count. At zero, the key
-// leaves the tally. If it wasn't there, this changes nothing and returns none. It walks the buckets
-// between the old count and the new one.
+// leaves the tally. If it wasn't there, this changes nothing and returns none. It finds the new
+// count as `raise` does.
 pub fn Tally.lower(edit self, key: K, amount: Amount) -> ignorable Int? {
   claim @count(key) == max((old self).count(key) - amount, 0)
   claim if (old self).count(key) > 0 { result == @count(key) } else { result is none }
@@ -140,7 +138,7 @@ pub fn Tally.lower(edit self, key: K, amount: Amount) -> ignorable Int? {
     @counts.swap_remove(slot)
     @keys.swap_remove(key)
   } else if amount > 0 {
-    @counts.jump(slot, count, @counts.ladder.at_or_below(count, bucket))
+    @counts.jump(slot, count, @counts.ladder.seek(count, bucket))
   }
 
   count

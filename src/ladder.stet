@@ -1,10 +1,12 @@
 // The counts that are in use, in a doubly linked ring from the lowest to the highest.
 //
 // Each count has a bucket number, which stays the same until the bucket is closed. The ladder
-// doesn't know what's in the buckets.
+// doesn't know what's in the buckets. An index has the open buckets in the same order, so that a
+// far count can be found without a long walk.
 
 must only panic explicitly
 
+import ./index { Index }
 import ./work { visits }
 
 pub type BucketId = u32
@@ -13,6 +15,9 @@ pub type BucketId = u32
 // so no link is ever missing.
 pub const ground: BucketId = 0
 
+// A walk this long takes about as long as a search of the index.
+pub const longest_walk = 32
+
 type Level = Int where it >= 0
 
 // A rung's count is its level less the ground's, so raising the ground lowers every count. The
@@ -20,9 +25,11 @@ type Level = Int where it >= 0
 type Rung { level: Level, lower: BucketId, higher: BucketId }
 
 // The closed buckets form a stack that takes no memory of its own. Each one's `higher` leads to the
-// one that closed before it, or else to the ground. `closed` lists them, for the proofs.
+// one that closed before it, or else to the ground, and its `lower` leads to itself. `closed` lists
+// them, for the proofs.
 pub type Ladder {
   rungs: List<Rung>,
+  index: Index = Index.new(),  // A bucket's node has its number, and the ground's is no_node.
   last_closed: BucketId = ground,
   closed: ProofOnly<List<BucketId>> = proof_only([]),
 } where rungs.size > 0
@@ -37,7 +44,7 @@ pub fn Ladder.count(self, bucket: BucketId) -> Int {
   proved require @is_valid() and @is_open(bucket)
   claim result == @count_of(bucket)
 
-  (@rungs[bucket].level - @rungs[ground].level) & Int.max_value()
+  @height(bucket)
 }
 
 // Returns the next bucket up. After the highest comes the ground, and after that the lowest.
@@ -136,6 +143,43 @@ pub fn Ladder.at_or_below(self, count: Int, start: BucketId) -> BucketId {
   }
 }
 
+// Returns the same bucket as `at_or_below`, but only walks if it's near `start`.
+pub fn Ladder.seek(self, count: Int, start: BucketId) -> BucketId {
+  proved require @is_valid() and @is_open(start) and count >= 0
+  claim @is_at_or_below(result, count)
+  claim visits() <= 2 * @number_between(@count_of(start), count) + 3
+
+  var bucket = start
+  if @count(start) > count {
+    for _ in 0..=longest_walk {
+      bucket = @lower(bucket)
+      if @count(bucket) <= count { return bucket }
+    }
+  } else {
+    for _ in 0..=longest_walk {
+      higher = @higher(bucket)
+      if higher == ground or @count(higher) > count { return bucket }
+      bucket = higher
+    }
+  }
+
+  @look_up(count) else @at_or_below(count, bucket)
+}
+
+// Asks the index for the highest bucket whose count is no more than this one. The index isn't
+// proved right, so its answer is checked. A fault there could only cost time.
+fn Ladder.look_up(self, count: Int) -> BucketId? {
+  proved require @is_valid() and count >= 0
+  claim if result is some(bucket) { @is_at_or_below(bucket, count) }
+
+  found = @index.last_where(bucket => @height(bucket) <= count)
+  Rung { lower, higher, .. } = @rungs[found]
+  is_right = (found == ground or lower != found)
+    and @height(found) <= count
+    and (higher == ground or @height(higher) > count)
+  if is_right { found } else { none }
+}
+
 // Opens a bucket just above another, for a count that fits there. It reuses a closed bucket's
 // number if there is one, and otherwise takes the next new number.
 pub fn Ladder.open_above(edit self, lower: BucketId, count: Int) -> BucketId {
@@ -152,6 +196,7 @@ pub fn Ladder.open_above(edit self, lower: BucketId, count: Int) -> BucketId {
   if bucket == ground {
     bucket = BucketId.of(@rungs.size) else too_many_keys()
     @rungs.push(rung)
+    @index.grow()
   } else {
     @last_closed = @rungs[bucket].higher
     @closed = proof_only(@closed[..@closed.size - 1])
@@ -160,6 +205,7 @@ pub fn Ladder.open_above(edit self, lower: BucketId, count: Int) -> BucketId {
 
   @rungs[lower].higher = bucket
   @rungs[higher].lower = bucket
+  @index.add(bucket, lower, higher)
   bucket
 }
 
@@ -171,6 +217,8 @@ pub fn Ladder.close(edit self, bucket: BucketId) {
   Rung { lower, higher, .. } = @rungs[bucket]
   @rungs[lower].higher = higher
   @rungs[higher].lower = lower
+  @index.remove(bucket, higher)
+  @rungs[bucket].lower = bucket
   @rungs[bucket].higher = @last_closed
   @last_closed = bucket
   @closed = proof_only(@closed + [bucket])
@@ -195,6 +243,7 @@ pub fn Ladder.move(edit self, bucket: BucketId, count: Int, below: BucketId) {
   claim @keeps_all_but(old self, bucket) and @capacity() == old @capacity()
 
   lower = if below == bucket { @lower(bucket) } else { below }
+  if lower == @rungs[bucket].lower { return @relabel(bucket, count) }
   @close(bucket)
   _ = @open_above(lower, count)  // It takes the number that was closed last.
 }
@@ -210,6 +259,13 @@ pub fn Ladder.lower_all(edit self, amount: Int) {
   }
 
   @rungs[ground].level = @level_for(amount)
+}
+
+// How far a bucket's level is above the ground's. If the bucket is open, that's its count.
+fn Ladder.height(self, bucket: BucketId) -> Int {
+  proved require bucket < @capacity()
+
+  (@rungs[bucket].level - @rungs[ground].level) & Int.max_value()
 }
 
 fn Ladder.level_for(self, count: Int) -> Level { (@rungs[ground].level +% count) & Int.max_value() }
@@ -271,7 +327,8 @@ pub spec fn Ladder.keeps_all_but(self, before: Ladder, changed: Int) -> Bool {
 pub spec fn Ladder.is_valid(self) -> Bool {
   @is_open(ground)
     and @rungs.size <= 1 << 32
-    and (every bucket in @closed { bucket < @rungs.size })
+    and @index.capacity() == @rungs.size
+    and (every bucket in @closed { bucket < @rungs.size and @rungs[bucket].lower == bucket })
     and @last_closed == @closed_before(@closed.size)
     and (every at, bucket in @closed { @rungs[bucket].higher == @closed_before(at) })
     and (every j in 0..@closed.size {

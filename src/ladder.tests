@@ -1,3 +1,5 @@
+import random
+
 // Returns the counts from the lowest up, and checks that the links down give the same.
 fn Ladder.counts(self) -> List<Int> {
   var upward = List<Int>(), downward = List<Int>(), up = @higher(ground), down = @lower(ground)
@@ -65,4 +67,29 @@ test "a bucket moves to any gap, and keeps its number" {
   expect ladder.count(below) == count - 1 and ladder.at_or_below(count - 1, start) == below
   ladder.move(moved, count, below)
   expect ladder.count(moved) == count and ladder.counts() == (rest + [count]).sorted()
+}
+
+// The ladder fills, drains and fills again, while its ground rises and wraps around.
+test "the index finds every count that a walk does" (seed: u32) {
+  var rng = random.new(seed), ladder = Ladder.new(), open = List<BucketId>()
+  ladder.lower_all(Int.max_value() - rng.below(2000))
+  for size in [300, rng.below(40), 200] {
+    for _ in 0..600 {
+      count = 1 + rng.below(1000)
+      below = ladder.at_or_below(count, ground)
+      start = open.get(rng.below(open.size + 1)) else ground
+      expect ladder.look_up(count) == below and ladder.seek(count, start) == below
+      if open.size > size {
+        ladder.close(open.swap_remove(rng.below(open.size)))
+      } else if ladder.count(below) < count {
+        if start != ground and rng.chance(0.3) {
+          ladder.move(start, count, below)
+        } else {
+          open.push(ladder.open_above(below, count))
+        }
+      }
+    }
+
+    ladder.lower_all(max(ladder.count(ladder.lowest()) - 1, 0))
+  }
 }

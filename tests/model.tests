@@ -193,6 +193,33 @@ test "long random runs with amounts agree with a plain list" (seed: u32, size: u
   }
 }
 
+// Most raises and lowerings here pass too many buckets to walk, and many end in a tie.
+test "random runs on hundreds of buckets agree with a plain list" (seed: u32) {
+  var rng = random.new(seed), tally = Tally<Int>.new(), model = Model {}
+  for turn in 1..=600 {
+    (key, count) = (rng.below(250), rng.below(400))
+    amount = count - model.count(key)
+    if amount != 0 { model.set(key, count) }
+    if amount >= 0 {
+      expect tally.raise(key, amount) == count
+    } else {
+      expect tally.lower(key, -amount) == count
+    }
+
+    step: Step = match rng.below(400) {
+      0 => :halve
+      1 => :restore
+      2 => :lower_all(rng.below(300))
+      3..=20 => :remove(rng.below(250))
+      21..=200 => :up(rng.below(250))
+      else => :down(rng.below(250))
+    }
+
+    take_step(edit tally, edit model, step)
+    if turn % 200 == 0 { expect_same(tally, model, 250) }
+  }
+}
+
 // The amounts are drawn near each fraction of the largest count, where steps would take too long.
 // Between rounds, the ground rises far enough to wrap around.
 test "a batch of huge amounts is applied as single raises are, or refused" (seed: u32) {
