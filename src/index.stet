@@ -1,240 +1,174 @@
-// A search tree of nodes that its owner keeps in order. The owner names a node's neighbors when it
-// adds or removes one, so that takes no search, and the tree holds no counts that could go stale.
+// Finds a count's place on the ladder without a long walk.
 //
-// It's a red-black tree that isn't rebalanced on removal, after Sen and Tarjan. A node's rank is
-// never above its parent's, and three in a line with one rank need a repair. Each repair lifts the
-// middle one, so a rank has at most half as many arrivals as the rank below. That keeps the depth
-// near twice the logarithm of the number of nodes ever added, with under one repair for each.
-//
-// One repair can call for another, all the way up. So that adding a node takes constant time, it
-// makes only a few, and leaves the rest waiting for the next.
+// It divides the ladder into short sections, and keeps those in a search tree. So most buckets open
+// and close without touching the tree, and a count can change without touching the index at all.
 
 must only panic explicitly
 
-pub type NodeId = u32
+import ./ladder { BucketId, Rung, ground, height }
+import ./tree { NodeId, Tree, no_node }
 
-// Stands for a missing node. It also has the root as its left child, and so comes after the rest.
-pub const no_node: NodeId = 0
+// A section's number is that of its node in the tree.
+type SectionId = NodeId
 
-pub const most_repairs = 8
+// This section begins with the ground. It comes before every node, and lasts however small it gets.
+const bottom: SectionId = no_node
 
-// No rank reaches 64 before 2^64 nodes have been added, and a path has two nodes of each.
-pub const most_depth = 128
+// How many buckets a section has. Half of the most is far from both, so regrouping is rare.
+const fewest = 8
+const most = 32
 
-type Side = Int where 0 <= it <= 1
+type SectionSize = Int where 1 <= it <= most
+type Section { first: BucketId = ground, size: SectionSize = 1, next_spare: SectionId = bottom }
 
-const left: Side = 0
-const right: Side = 1
-
-// The nodes that wait for a repair form a queue, which starts from no_node. One that's removed
-// stays in the queue, and needs nothing when its turn comes.
-type Node {
-  parent: NodeId = no_node,
-  children: [NodeId; 2] = [no_node, no_node],
-  next_waiting: NodeId = no_node,
-  is_waiting: Bool = false,
-  rank: u8 = 0,
+// It has as many sections as the buckets could ever need, so it only grows when the ladder does.
+// The spare ones form a stack.
+pub type Index {
+  section_of: List<SectionId>,
+  sections: List<Section>,
+  tree: Tree,
+  first_spare: SectionId = bottom,
 }
-
-pub type Index { nodes: List<Node>, last_waiting: NodeId = no_node }
-  claim @last_waiting < @nodes.size
-  claim every node in @nodes { node.links_below(@nodes.size) }
+  claim @section_of.size > 0 and @sections.size == @section_of.size / fewest + 1
+  claim @tree.capacity() == @sections.size and @first_spare < @sections.size
+  claim every section in @section_of { section < @sections.size }
+  claim every section in @sections {
+    section.first < @section_of.size and section.next_spare < @sections.size
+  }
 
 pub fn Index.new() -> Index {
   claim result.capacity() == 1
 
-  Index { nodes: [Node { rank: 255 }] }
+  Index { section_of: [bottom], sections: [Section {}], tree: Tree.new() }
 }
 
-// Makes room for a node with the next number.
+// Makes room for a bucket with the next number.
 pub fn Index.grow(edit self) {
   proved require @capacity() < 1 << 32
   claim @capacity() == old @capacity() + 1
 
-  @nodes.push(Node {})
+  @section_of.push(bottom)
+  if @section_of.size % fewest == 0 {
+    @sections.push(Section { next_spare: @first_spare })
+    @first_spare = SectionId(@sections.size - 1)
+    @tree.grow()
+  }
 }
 
-// Returns the last node that passes a test, or no_node. Those that pass have to come first.
-pub fn Index.last_where(self, passes: fn(NodeId) -> Bool) -> NodeId {
+// Returns the highest bucket whose count is no more than this one.
+pub fn Index.search(self, rungs: [Rung], count: Int) -> BucketId {
+  proved require @covers(rungs)
   claim result < @capacity()
 
-  var found = no_node, node = @child(no_node, left)
-  for _ in 0..most_depth {
-    invariant found < @capacity() and node < @capacity()
+  section = @tree.last_where(node => height(rungs, @sections[node].first) <= count)
+  var bucket = @sections[section].first
+  for _ in 1..@sections[section].size {
+    invariant bucket < @capacity()
 
-    if node == no_node { break }
-    has_passed = passes(node)
-    found = if has_passed { node } else { found }
-    node = @child(node, if has_passed { right } else { left })
+    if height(rungs, rungs[bucket].higher) > count { break }
+    bucket = rungs[bucket].higher
   }
 
-  found
+  bucket
 }
 
-// Adds a node between two neighbors. At either end, the one that's missing is no_node.
-pub fn Index.add(edit self, node: NodeId, before: NodeId, after: NodeId) {
-  proved require node < @capacity() and before < @capacity() and after < @capacity()
+// Adds a bucket that has just joined the ring, above `lower`.
+pub inline fn Index.add(edit self, rungs: [Rung], bucket: BucketId, lower: BucketId) {
+  proved require @covers(rungs) and bucket < @capacity() and lower < @capacity()
   claim @capacity() == old @capacity()
 
-  @add_leaf(node, before, after)
-  @rebalance(node, most_repairs)
+  section = @section_of[lower]
+  @section_of[bucket] = section
+  @enlarge(rungs, section, 1)
 }
 
-// Removes a node, given the one after it.
-pub fn Index.remove(edit self, node: NodeId, after: NodeId) {
-  proved require node < @capacity() and after < @capacity()
+// Removes a bucket that has just left the ring, from below `higher`.
+pub inline fn Index.remove(edit self, rungs: [Rung], bucket: BucketId, higher: BucketId) {
+  proved require @covers(rungs) and bucket < @capacity() and higher < @capacity()
   claim @capacity() == old @capacity()
 
-  if @nodes[node].children[left] == no_node or @nodes[node].children[right] == no_node {
-    @bypass(node)
+  section = @section_of[bucket]
+  Section { first, size, .. } = @sections[section]
+  @sections[section].first = if first == bucket { higher } else { first }
+  if size > (if section == bottom { 1 } else { fewest }) {
+    @sections[section].size = size - 1
   } else {
-    // The next node has no left child. It takes over this one's place, rank and need for a repair.
-    @bypass(after)
-    @replace(node, after)
-    @link(after, left, @nodes[node].children[left])
-    @link(after, right, @nodes[node].children[right])
-    @nodes[after].rank = @nodes[node].rank
-    if @nodes[node].is_waiting { @put_off(after) }
-  }
-
-  @nodes[node].parent = no_node
-}
-
-// Of two neighbors, exactly one has no child on the side that faces the other.
-fn Index.add_leaf(edit self, node: NodeId, before: NodeId, after: NodeId) {
-  proved require node < @capacity() and before < @capacity() and after < @capacity()
-  claim @capacity() == old @capacity()
-
-  @nodes[node].children = [no_node, no_node]
-  @nodes[node].rank = 0
-  if @nodes[after].children[left] == no_node {
-    @link(after, left, node)
-  } else {
-    @link(before, right, node)
+    @dissolve(rungs, section, size - 1)
   }
 }
 
-// Makes a limited number of repairs, from a node upward and then wherever one is waiting. In that
-// order only high ranks ever wait, so it takes hundreds of new nodes to add one to the queue.
-fn Index.rebalance(edit self, start: NodeId, repairs: Size) {
-  proved require start < @capacity()
+// Counts the buckets that have just joined a section.
+inline fn Index.enlarge(edit self, rungs: [Rung], section: SectionId, joined: Size) {
+  proved require @covers(rungs) and section < @sections.size and joined < fewest
   claim @capacity() == old @capacity()
 
-  var node = start
-  for _ in 0..repairs {
-    invariant node < @capacity() and @capacity() == old @capacity()
+  size = @sections[section].size + joined
+  if size <= most { @sections[section].size = size } else { @split(rungs, section, size) }
+}
 
-    if node == no_node {
-      if @last_waiting == no_node { return }
-      node = @take_waiting()
-    }
+// Moves the upper half of a section's buckets to a spare one.
+fn Index.split(edit self, rungs: [Rung], section: SectionId, size: Size) {
+  proved require @covers(rungs) and section < @sections.size and most < size < most + fewest
+  claim @capacity() == old @capacity()
 
-    node = @repair(node)
+  var middle = @sections[section].first
+  for _ in 0..size / 2 {
+    invariant middle < @capacity()
+
+    middle = rungs[middle].higher
   }
 
-  if node != no_node { @put_off(node) }
+  upper = @first_spare
+  @first_spare = @sections[upper].next_spare
+  @sections[section].size = size / 2
+  @sections[upper] = Section { first: middle, size: size - size / 2 }
+  after = @hand_over(rungs, middle, size - size / 2, upper)
+  @tree.add(upper, section, after)
 }
 
-// Repairs a node if its parent and grandparent have its rank. Returns the node that may need a
-// repair next, or no_node.
-fn Index.repair(edit self, node: NodeId) -> NodeId {
-  proved require node < @capacity()
-  claim @capacity() == old @capacity() and result < @capacity()
+// Gives the buckets that a section has left to the one below, and makes it a spare.
+fn Index.dissolve(edit self, rungs: [Rung], section: SectionId, size: Size) {
+  proved require @covers(rungs) and section < @sections.size and size < fewest
+  claim @capacity() == old @capacity()
 
-  Node { parent, rank, .. } = @nodes[node]
-  grandparent = @nodes[parent].parent
-  if @nodes[parent].rank != rank or @nodes[grandparent].rank != rank { return no_node }
+  first = @sections[section].first
+  below = @section_of[rungs[first].lower]
+  after = @hand_over(rungs, first, size, below)
+  @tree.remove(section, after)
+  @sections[section].next_spare = @first_spare
+  @first_spare = section
+  @enlarge(rungs, below, size)
+}
 
-  // A longer line has to be repaired from its top, which is waiting already.
-  if @nodes[@nodes[grandparent].parent].rank <= rank {
-    @put_off(node)
-    return no_node
+// Marks some buckets as a section's, from `first` up, and returns the section that follows them.
+fn Index.hand_over(
+  edit self,
+  rungs: [Rung],
+  first: BucketId,
+  size: Size,
+  to: SectionId,
+) -> SectionId {
+  proved require @covers(rungs) and first < @capacity() and to < @sections.size
+  claim @capacity() == old @capacity() and result < @sections.size
+
+  var bucket = first
+  for _ in 0..size {
+    invariant @capacity() == old @capacity() and bucket < @capacity()
+
+    @section_of[bucket] = to
+    bucket = rungs[bucket].higher
   }
 
-  middle = if @side(node) == @side(parent) { parent } else { node }
-  if middle == node { @rotate_up(node) }
-  @rotate_up(middle)
-  @nodes[middle].rank = rank + 1
-  middle
-}
-
-fn Index.put_off(edit self, node: NodeId) {
-  proved require node < @capacity()
-  claim @capacity() == old @capacity()
-
-  if @nodes[node].is_waiting { return }
-  @nodes[node].is_waiting = true
-  @nodes[node].next_waiting = no_node
-  @nodes[@last_waiting].next_waiting = node
-  @last_waiting = node
-}
-
-// Takes the node that has waited longest, so that none waits for ever.
-fn Index.take_waiting(edit self) -> NodeId {
-  claim @capacity() == old @capacity() and result < @capacity()
-
-  node = @nodes[no_node].next_waiting
-  @nodes[no_node].next_waiting = @nodes[node].next_waiting
-  @nodes[node].is_waiting = false
-  if node == @last_waiting { @last_waiting = no_node }
-  node
-}
-
-// Makes a node the parent of its parent, and keeps the order.
-fn Index.rotate_up(edit self, node: NodeId) {
-  proved require node < @capacity()
-  claim @capacity() == old @capacity()
-
-  (parent, side) = (@nodes[node].parent, @side(node))
-  @replace(parent, node)
-  @link(parent, side, @nodes[node].children[1 - side])
-  @link(node, 1 - side, parent)
-}
-
-// Takes out a node that has at most one child.
-fn Index.bypass(edit self, node: NodeId) {
-  proved require node < @capacity()
-  claim @capacity() == old @capacity()
-
-  [first, second] = @nodes[node].children
-  @replace(node, if first == no_node { second } else { first })
-}
-
-// Hangs `heir` where `node` was.
-fn Index.replace(edit self, node: NodeId, heir: NodeId) {
-  proved require node < @capacity() and heir < @capacity()
-  claim @capacity() == old @capacity()
-
-  @link(@nodes[node].parent, @side(node), heir)
-}
-
-// The child may be no_node, whose parent means nothing.
-fn Index.link(edit self, parent: NodeId, side: Side, child: NodeId) {
-  proved require parent < @capacity() and child < @capacity()
-  claim @capacity() == old @capacity()
-
-  @nodes[parent].children[side] = child
-  @nodes[child].parent = parent
-}
-
-fn Index.child(self, node: NodeId, side: Side) -> NodeId {
-  proved require node < @capacity()
-
-  @nodes[node].children[side]
-}
-
-// Which of its parent's children a node is.
-fn Index.side(self, node: NodeId) -> Side {
-  proved require node < @capacity()
-
-  if @nodes[@nodes[node].parent].children[left] == node { left } else { right }
+  @section_of[bucket]
 }
 
 // The claims are written in these terms.
 
-// Every node's number is below this, whether it's in the tree or not.
-pub spec fn Index.capacity(self) -> Int { @nodes.size }
+// Every bucket's number is below this, whether it's open or closed.
+pub spec fn Index.capacity(self) -> Int { @section_of.size }
 
-spec fn Node.links_below(self, end: Int) -> Bool {
-  @parent < end and @children[left] < end and @children[right] < end and @next_waiting < end
+// It has room for each of the rungs, and their links lead to no others.
+pub spec fn Index.covers(self, rungs: [Rung]) -> Bool {
+  rungs.size == @capacity()
+    and every rung in rungs { rung.lower < rungs.size and rung.higher < rungs.size }
 }

@@ -1,130 +1,64 @@
-import random { Rng }
+import random
+import ./ladder { Ladder }
 
-// An index, and a plain list of the nodes that it should have, in order.
-type Subject {
-  index: Index = Index.new(),
-  order: List<NodeId> = [],
-  removed: List<NodeId> = [],
-  added: Int = 0,
-}
-
-fn Subject.at(self, position: Int) -> NodeId { @order.get(position) else no_node }
-
-fn Subject.add(edit self, position: Int, repairs: Size = most_repairs) {
-  if @removed.is_empty() {
-    @removed.push(NodeId(@index.nodes.size))
-    @index.grow()
+// The sections divide the ring in order, and none is too small. All the others are spare.
+fn expect_true_sections(ladder: Ladder) {
+  index = ladder.index
+  var bucket = ground, used = List<SectionId>()
+  while used.is_empty() or bucket != ground {
+    id = index.section_of[bucket]
+    section = index.sections[id]
+    expect section.first == bucket and (id == bottom or section.size >= fewest)
+    used.push(id)
+    for _ in 0..section.size {
+      expect index.section_of[bucket] == id
+      bucket = ladder.higher(bucket)
+    }
   }
 
-  node = @removed.remove(@removed.size - 1)
-  if repairs == most_repairs {
-    @index.add(node, @at(position - 1), @at(position))
-  } else {
-    @index.add_leaf(node, @at(position - 1), @at(position))
-    @index.rebalance(node, repairs)
+  for at, id in used {
+    expect index.tree.last_where(node => used[..=at].has(node)) == id
   }
 
-  @order.insert(position, node)
-  @added += 1
-}
-
-fn Subject.remove(edit self, position: Int) {
-  @index.remove(@order[position], @at(position + 1))
-  @removed.push(@order.remove(position))
-}
-
-// Lists the nodes under a parent in order, checks their links and ranks, and returns their depth.
-fn Index.survey(self, parent: NodeId, side: Side, edit listed: List<NodeId>) -> Int {
-  id = @child(parent, side)
-  if id == no_node { return 0 }
-  (node, above) = (@nodes[id], @nodes[parent])
-  expect node.parent == parent and node.rank <= above.rank
-  expect node.is_waiting or node.rank < above.rank or node.rank < @nodes[above.parent].rank
-  depth = @survey(id, left, edit listed)
-  listed.push(id)
-  1 + max(depth, @survey(id, right, edit listed))
-}
-
-// Returns the tree's depth.
-fn Subject.check(self) -> Int {
-  var listed = List<NodeId>(), queued = 0, last = no_node
-  depth = @index.survey(no_node, left, edit listed)
-  expect listed == @order
-  while @index.nodes[last].next_waiting != no_node {
-    (queued, last) = (queued + 1, @index.nodes[last].next_waiting)
-    expect @index.nodes[last].is_waiting
+  var spare = index.first_spare
+  while spare != bottom {
+    expect not used.has(spare)
+    used.push(spare)
+    spare = index.sections[spare].next_spare
   }
 
-  expect last == @index.last_waiting and queued == @index.nodes.count(node => node.is_waiting)
-  depth
+  expect used.size == index.sections.size
 }
 
-fn Subject.is_shallow(self) -> Bool { 2.pow(@check() / 2) <= @added + 1 }
+type Spot = lowest | highest | middle | anywhere
 
-type Spot = first | last | middle | near_the_end | anywhere
-
-fn Spot.among(self, count: Int, edit rng: Rng) -> Int {
-  match self {
-    :first => 0
-    :last => count - 1
-    :middle => count / 2
-    :near_the_end => max(count - 1 - rng.below(4), 0)
-    :anywhere => rng.below(count)
-  }
-}
-
-test "a search finds the last node that passes, or none" (seed: u32, size: u8) {
-  var rng = random.new(seed), subject = Subject {}
-  for count in 1..=Int(size) % 40 { subject.add(rng.below(count)) }
-  for end in 0..=subject.order.size {
-    expect subject.index.last_where(node => subject.order[..end].has(node)) == subject.at(end - 1)
-  }
-}
-
-test "the tree stays shallow as it fills, turns over and drains, in any order" {
-  var rng = random.new(1), subject = Subject {}
+test "sections split and dissolve as the ladder fills and drains, in any order" {
+  var rng = random.new(1), ladder = Ladder.new(), open = List<BucketId>()
   (coming, going) = (each(Spot.all), each(Spot.all))
-  for size in [3000, 20, 1000] {
-    for turn in 1..=6000 {
-      if subject.order.size <= size {
-        subject.add(coming.among(subject.order.size + 1, edit rng))
+  for size in [250, 0, 90] {
+    for turn in 1..=500 {
+      if open.size > size {
+        ladder.close(open.remove(match going {
+          :lowest => 0
+          :highest => open.size - 1
+          :middle => open.size / 2
+          :anywhere => rng.below(open.size)
+        }))
       } else {
-        subject.remove(going.among(subject.order.size, edit rng))
+        at = match coming {
+          :lowest => 0
+          :highest => open.size
+          :middle => open.size / 2
+          :anywhere => rng.below(open.size + 1)
+        }
+
+        // The counts are spread out first, so that there's a gap above each.
+        for place, bucket in open { ladder.relabel(bucket, place + 1) }
+        for place, bucket in reverse open { ladder.relabel(bucket, 2 * place + 2) }
+        open.insert(at, ladder.open_above(open.get(at - 1) else ground, 2 * at + 1))
       }
 
-      if turn % 500 == 0 { expect subject.is_shallow() }
+      if turn % 5 == 0 { expect_true_sections(ladder) }
     }
   }
-}
-
-// Adding makes few repairs here, or none, so that many wait while their nodes move and leave.
-test "no repair is forgotten, however long it waits" (seed: u32, spot: Spot) {
-  var rng = random.new(seed), subject = Subject {}
-  for _ in 0..150 {
-    if subject.order.is_empty() or rng.chance(0.7) {
-      subject.add(spot.among(subject.order.size + 1, edit rng), rng.below(3))
-    } else {
-      subject.remove(rng.below(subject.order.size))
-    }
-
-    _ = subject.check()
-  }
-
-  // Each pass through the queue makes a repair, and there's under one for each node.
-  for _ in 0..subject.added.pow(2) { subject.index.rebalance(no_node, 1) }
-  expect subject.index.last_waiting == no_node and subject.is_shallow()
-}
-
-test "a long run of repairs is put off, and the next node finishes it" {
-  var subject = Subject {}, put_off = 0
-  for count in 0..20_000 {
-    was_waiting = subject.index.last_waiting != no_node
-    subject.add(count)
-    if subject.index.last_waiting != no_node {
-      expect not was_waiting
-      put_off += 1
-    }
-  }
-
-  expect put_off > 0 and subject.is_shallow()
 }

@@ -22,14 +22,14 @@ type Level = Int where it >= 0
 
 // A rung's count is its level less the ground's, so raising the ground lowers every count. The
 // ground can rise without end, so levels wrap around at 2^63, which is above every count.
-type Rung { level: Level, lower: BucketId, higher: BucketId }
+pub type Rung { level: Level, pub readonly lower: BucketId, pub readonly higher: BucketId }
 
 // The closed buckets form a stack that takes no memory of its own. Each one's `higher` leads to the
 // one that closed before it, or else to the ground, and its `lower` leads to itself. `closed` lists
 // them, for the proofs.
 pub type Ladder {
   rungs: List<Rung>,
-  index: Index = Index.new(),  // A bucket's node has its number, and the ground's is no_node.
+  pub readonly index: Index = Index.new(),
   last_closed: BucketId = ground,
   closed: ProofOnly<List<BucketId>> = proof_only([]),
 } where rungs.size > 0
@@ -44,7 +44,7 @@ pub fn Ladder.count(self, bucket: BucketId) -> Int {
   proved require @is_valid() and @is_open(bucket)
   claim result == @count_of(bucket)
 
-  @height(bucket)
+  height(@rungs, bucket)
 }
 
 // Returns the next bucket up. After the highest comes the ground, and after that the lowest.
@@ -172,11 +172,11 @@ fn Ladder.look_up(self, count: Int) -> BucketId? {
   proved require @is_valid() and count >= 0
   claim if result is some(bucket) { @is_at_or_below(bucket, count) }
 
-  found = @index.last_where(bucket => @height(bucket) <= count)
+  found = @index.search(@rungs, count)
   Rung { lower, higher, .. } = @rungs[found]
   is_right = (found == ground or lower != found)
-    and @height(found) <= count
-    and (higher == ground or @height(higher) > count)
+    and height(@rungs, found) <= count
+    and (higher == ground or height(@rungs, higher) > count)
   if is_right { found } else { none }
 }
 
@@ -205,7 +205,7 @@ pub fn Ladder.open_above(edit self, lower: BucketId, count: Int) -> BucketId {
 
   @rungs[lower].higher = bucket
   @rungs[higher].lower = bucket
-  @index.add(bucket, lower, higher)
+  @index.add(@rungs, bucket, lower)
   bucket
 }
 
@@ -217,11 +217,11 @@ pub fn Ladder.close(edit self, bucket: BucketId) {
   Rung { lower, higher, .. } = @rungs[bucket]
   @rungs[lower].higher = higher
   @rungs[higher].lower = lower
-  @index.remove(bucket, higher)
   @rungs[bucket].lower = bucket
   @rungs[bucket].higher = @last_closed
   @last_closed = bucket
   @closed = proof_only(@closed + [bucket])
+  @index.remove(@rungs, bucket, higher)
 }
 
 // Gives a bucket another count, which has to be between its neighbors' too.
@@ -262,10 +262,10 @@ pub fn Ladder.lower_all(edit self, amount: Int) {
 }
 
 // How far a bucket's level is above the ground's. If the bucket is open, that's its count.
-fn Ladder.height(self, bucket: BucketId) -> Int {
-  proved require bucket < @capacity()
+pub fn height(rungs: [Rung], bucket: BucketId) -> Int {
+  proved require bucket < rungs.size
 
-  (@rungs[bucket].level - @rungs[ground].level) & Int.max_value()
+  (rungs[bucket].level - rungs[ground].level) & Int.max_value()
 }
 
 fn Ladder.level_for(self, count: Int) -> Level { (@rungs[ground].level +% count) & Int.max_value() }
