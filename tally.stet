@@ -12,7 +12,7 @@ part src/batches
 import ./src/counts { Counts }
 import ./src/ladder { BucketId, ground, more_are_above, too_many_keys }
 import ./src/queues { Slot, no_slot }
-import ./src/work { visits }
+import ./src/work { searches, visits }
 
 // How far to raise or lower a count.
 pub type Amount = Int where it >= 0
@@ -112,6 +112,7 @@ pub fn Tally.raise(edit self, key: K, amount: Amount) -> ignorable Int fails Too
   claim every other: K { other == key or @keeps(other, old self) }
   claim fails or amount == 0 or @is_last_of_its_ties(key)
   claim visits() <= 2 * (old self).buckets_between((old self).count(key), @count(key)) + 10
+  claim searches() <= Int((old self).buckets_between((old self).count(key), @count(key)) > 32)
 
   bucket = @bucket_of(key)
   count = @counts.ladder.count(bucket).checked_add(amount) else fail TooHigh {}
@@ -130,6 +131,7 @@ pub fn Tally.lower(edit self, key: K, amount: Amount) -> ignorable Int? {
   claim every other: K { other == key or @keeps(other, old self) }
   claim amount == 0 or @count(key) == 0 or @is_last_of_its_ties(key)
   claim visits() <= 2 * (old self).buckets_between((old self).count(key), @count(key)) + 10
+  claim searches() <= Int((old self).buckets_between((old self).count(key), @count(key)) > 32)
 
   slot = Slot(try @keys.position(key))
   bucket = @counts.queues.queue_of(slot)
@@ -360,6 +362,8 @@ fn Tally.remove_up_to(edit self, limit: Amount) -> List<K> {
   claim @keys.size == old @keys.size - result.size
   claim @counts.bucket_room() == old @counts.bucket_room()
   claim visits() <= 4 * result.size + 4
+  claim never panics
+  claim terminates
 
   var ran_out = List<K>()
   while @counts.first_up_to(limit) is some(slot) {
@@ -410,7 +414,7 @@ fn Tally.place(edit self, key: K, count: Int, below: BucketId) -> ignorable Buck
   claim @counts.ladder.is_open(result) and @counts.ladder.count_of(result) == count
   claim old @keys.size <= @keys.size <= old @keys.size + 1
   claim @counts.bucket_room() <= max(old @counts.bucket_room(), @keys.size)
-  claim visits() <= 5
+  claim visits() <= 4
   claim if (old self).count(key) <= count {
     @counts.ladder.number_above(count) == (old @counts.ladder).number_above(count)
   }

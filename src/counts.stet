@@ -106,7 +106,7 @@ pub fn Counts.jump(edit self, slot: Slot, count: Int, below: BucketId) -> ignora
   claim every other in 0..@size() { other == slot or @keeps(other, old self, other) }
   claim @bucket_room() <= max(old @bucket_room(), @size())
   claim before too_many_keys() { (old @ladder).is_full() }
-  claim visits() <= 5
+  claim visits() <= 4
   claim if (old self).count_of(slot) <= count {
     @ladder.number_above(count) == (old @ladder).number_above(count)
   }
@@ -133,6 +133,13 @@ pub fn Counts.swap_remove(edit self, slot: Slot) {
 
   bucket = @queues.queue_of(slot)
   @queues.swap_remove(slot)
+  prove every other in 1..@ladder.capacity() {
+    if other != bucket and @ladder.is_open(other) { not @queues.is_empty(other) }
+  } by {
+    first = (old @queues).first(BucketId(other))
+    prove first <= @size() and @queues.home(if first == @size() { slot } else { first }) == other
+  }
+
   proof size_is_zero_if_empty(@queues, bucket)
   if @queues.size(bucket) == 0 { @ladder.close(bucket) }
 }
@@ -170,6 +177,8 @@ pub fn Counts.halve(edit self) {
   claim every slot in 0..@size() { @count_of(slot) == (old self).count_of(slot) / 2 }
   claim @keeps_standings(old self)
   claim visits() <= 5 * @size()
+  claim never panics
+  claim terminates
 
   // Going from the lowest up keeps the buckets in order all along.
   var bucket = @ladder.lowest()

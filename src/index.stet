@@ -5,6 +5,7 @@
 
 must only panic explicitly
 
+import cost
 import ./ladder { BucketId, Rung, ground, height }
 import ./tree { NodeId, Tree, no_node }
 
@@ -59,6 +60,7 @@ pub fn Index.grow(edit self) {
 pub fn Index.search(self, rungs: [Rung], count: Int) -> BucketId {
   proved require @covers(rungs)
   claim result < @capacity()
+  claim cost.steps() <= 170
 
   section = @tree.last_where(node => height(rungs, @sections[node].first) <= count)
   var bucket = @sections[section].first
@@ -76,6 +78,7 @@ pub fn Index.search(self, rungs: [Rung], count: Int) -> BucketId {
 pub inline fn Index.add(edit self, rungs: [Rung], bucket: BucketId, lower: BucketId) {
   proved require @covers(rungs) and bucket < @capacity() and lower < @capacity()
   claim @capacity() == old @capacity()
+  claim cost.steps() <= 60
 
   section = @section_of[lower]
   @section_of[bucket] = section
@@ -86,6 +89,7 @@ pub inline fn Index.add(edit self, rungs: [Rung], bucket: BucketId, lower: Bucke
 pub inline fn Index.remove(edit self, rungs: [Rung], bucket: BucketId, higher: BucketId) {
   proved require @covers(rungs) and bucket < @capacity() and higher < @capacity()
   claim @capacity() == old @capacity()
+  claim cost.steps() <= 60
 
   section = @section_of[bucket]
   Section { first, size, .. } = @sections[section]

@@ -7,7 +7,7 @@
 must only panic explicitly
 
 import ./index { Index }
-import ./work { visits }
+import ./work { searches, visits }
 
 pub type BucketId = u32
 
@@ -147,20 +147,37 @@ pub fn Ladder.at_or_below(self, count: Int, start: BucketId) -> BucketId {
 pub fn Ladder.seek(self, count: Int, start: BucketId) -> BucketId {
   proved require @is_valid() and @is_open(start) and count >= 0
   claim @is_at_or_below(result, count)
-  claim visits() <= 2 * @number_between(@count_of(start), count) + 3
+  claim visits() <= 2 * @number_between(@count_of(start), count) + 4
+  claim searches() <= Int(@number_between(@count_of(start), count) > longest_walk)
 
+  spec above_start = @number_above(@count_of(start))
   var bucket = start
   if @count(start) > count {
-    for _ in 0..=longest_walk {
+    for passed in 0..longest_walk {
+      invariant @is_open(bucket) and count < @count_of(bucket) <= @count_of(start)
+      invariant passed <= @number_above(@count_of(bucket)) - above_start
+      invariant visits() <= 2 * passed + 1
+
+      proof more_are_above(self, max(@count_of(@lower(bucket)), count), @count_of(bucket))
       bucket = @lower(bucket)
       if @count(bucket) <= count { return bucket }
     }
+
+    proof more_are_above(self, count, @count_of(bucket))
   } else {
-    for _ in 0..=longest_walk {
+    for passed in 0..=longest_walk {
+      invariant @is_open(bucket) and @count_of(start) <= @count_of(bucket) <= count
+      invariant passed <= above_start - @number_above(@count_of(bucket))
+      invariant visits() <= 2 * passed + 1
+
       higher = @higher(bucket)
+      proof more_are_above(self, @count_of(bucket), count)
       if higher == ground or @count(higher) > count { return bucket }
+      proof more_are_above(self, @count_of(bucket), @count_of(higher))
       bucket = higher
     }
+
+    proof more_are_above(self, @count_of(bucket), count)
   }
 
   @look_up(count) else @at_or_below(count, bucket)

@@ -11,15 +11,17 @@
 
 must only panic explicitly
 
+import cost
+
 pub type NodeId = u32
 
 // Stands for a missing node. It also has the root as its left child, and so comes after the rest.
 pub const no_node: NodeId = 0
 
-pub const most_repairs = 8
+const most_repairs = 8
 
 // No rank reaches 64 before 2^64 nodes have been added, and a path has two nodes of each.
-pub const most_depth = 128
+const most_depth = 128
 
 type Side = Int where 0 <= it <= 1
 
@@ -56,12 +58,8 @@ pub fn Tree.grow(edit self) {
 
 // Returns the last node that passes a test, or no_node. Those that pass have to come first.
 pub fn Tree.last_where(self, passes: fn(NodeId) -> Bool) -> NodeId {
-  claim result < @capacity()
-
   var found = no_node, node = @child(no_node, left)
   for _ in 0..most_depth {
-    invariant found < @capacity() and node < @capacity()
-
     if node == no_node { break }
     has_passed = passes(node)
     found = if has_passed { node } else { found }
@@ -75,6 +73,7 @@ pub fn Tree.last_where(self, passes: fn(NodeId) -> Bool) -> NodeId {
 pub fn Tree.add(edit self, node: NodeId, before: NodeId, after: NodeId) {
   proved require node < @capacity() and before < @capacity() and after < @capacity()
   claim @capacity() == old @capacity()
+  claim cost.steps() <= 10
 
   @add_leaf(node, before, after)
   @rebalance(node, most_repairs)

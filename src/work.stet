@@ -1,5 +1,6 @@
 // Measures a call's work, for the claims that limit it.
 
+import ./index { Index }
 import ./ladder { Ladder }
 import ./queues { Queues }
 
@@ -14,3 +15,6 @@ pub spec fn visits() -> Int {
     + Queues.queue_of.calls.size
     + Queues.next.calls.size
 }
+
+// How often the call has searched the index. A search makes no visits, and has a limit of its own.
+pub spec fn searches() -> Int { Index.search.calls.size }
