@@ -310,7 +310,7 @@ pub fn Tally.laggards(self) -> Keys<K> {
 // buckets from the extreme whose count is nearer.
 pub fn Tally.keys_at(self, count: Int) -> Keys<K> {
   claim result.lists(self, count)
-  claim visits() <= 2 * @distance_to_extreme(count) + 10
+  claim visits() <= 2 * @buckets_to_extreme(count) + 10
 
   @keys_in(@counts.ladder.find(count))
 }
@@ -319,7 +319,7 @@ pub fn Tally.keys_at(self, count: Int) -> Keys<K> {
 // doesn't visit them.
 pub fn Tally.size_at(self, count: Int) -> Size {
   claim result == @number_at(count)
-  claim visits() <= 2 * @distance_to_extreme(count) + 10
+  claim visits() <= 2 * @buckets_to_extreme(count) + 10
 
   bucket = @counts.ladder.find(count)
   proof size_is_true(self, bucket)
@@ -749,9 +749,11 @@ pub spec fn Tally.buckets_between(self, a: Int, b: Int) -> Int {
   @counts.ladder.number_between(a, b)
 }
 
-// How far a count is from the nearer extreme, or zero if it isn't between them.
-pub spec fn Tally.distance_to_extreme(self, count: Int) -> Int {
-  max(min(count - (@lowest() else 0), (@highest() else 0) - count), 0)
+// How many buckets are between a count and the nearer extreme, or zero if it isn't between them.
+pub spec fn Tally.buckets_to_extreme(self, count: Int) -> Int {
+  (low, high) = (@lowest() else 0, @highest() else 0)
+  if not low <= count <= high { return 0 }
+  @buckets_between(if count - low <= high - count { low } else { high }, count)
 }
 
 // The iterator has yet to yield this key.

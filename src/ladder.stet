@@ -75,33 +75,12 @@ pub fn Ladder.find(self, count: Int) -> BucketId {
     if @is_open(bucket) and @count_of(bucket) == count { result == bucket }
   }
 
-  spec distance = min(count - @count_of(@lowest()), @count_of(@highest()) - count)
-  claim visits() <= 2 * max(distance, 0) + 6
+  claim visits() <= 2 * @number_from_nearer_end(count) + 7
 
-  lowest = @lowest()
-  highest = @highest()
-  if not @count(lowest) <= count <= @count(highest) { return ground }
-
-  var bucket = lowest
-  if count - @count(lowest) <= @count(highest) - count {
-    while @count(bucket) < count {
-      invariant @is_open(bucket) and (bucket == lowest or @count_of(@rungs[bucket].lower) < count)
-      invariant visits() <= 2 * (min(@count_of(bucket), count) - @count_of(lowest)) + 4
-      decreases @count_of(highest) - @count_of(bucket)
-
-      bucket = @higher(bucket)
-    }
-  } else {
-    bucket = highest
-    while @count(bucket) > count {
-      invariant @is_open(bucket) and (bucket == highest or @count_of(@rungs[bucket].higher) > count)
-      invariant visits() <= 2 * (@count_of(highest) - max(@count_of(bucket), count)) + 4
-      decreases @count_of(bucket)
-
-      bucket = @lower(bucket)
-    }
-  }
-
+  (lowest, highest) = (@lowest(), @highest())
+  (low, high) = (@count(lowest), @count(highest))
+  if not low <= count <= high { return ground }
+  bucket = @at_or_below(count, if count - low <= high - count { lowest } else { highest })
   if @count(bucket) == count { bucket } else { ground }
 }
 
@@ -321,6 +300,13 @@ pub spec fn Ladder.number_above(self, count: Int) -> Int {
 // How many buckets are above the lower of two counts, and no higher than the other.
 pub spec fn Ladder.number_between(self, a: Int, b: Int) -> Int {
   (@number_above(a) - @number_above(b)).abs()
+}
+
+// How many buckets are between a count and the end whose count is nearer, or zero if it's past one.
+pub spec fn Ladder.number_from_nearer_end(self, count: Int) -> Int {
+  (low, high) = (@count_of(@lowest()), @count_of(@highest()))
+  if not low <= count <= high { return 0 }
+  @number_between(if count - low <= high - count { low } else { high }, count)
 }
 
 pub spec fn Ladder.fits_between(self, lower: Int, count: Int, higher: Int) -> Bool {
