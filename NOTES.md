@@ -37,6 +37,8 @@ None.
     count together, so rule 4 puts none of them first, and those that had more stay ahead.
 16. Halving is never refused and never panics. Its time may grow with the number of keys, but not
     with the size of their counts.
+17. Finding the keys at a count, or their number, takes no longer because the counts are large or
+    far apart.
 
 ## Other rules
 - `lower_all` lowers by one unless it's given another amount, and a key whose count would pass zero

@@ -306,11 +306,12 @@ pub fn Tally.laggards(self) -> Keys<K> {
   @keys_in(@counts.ladder.lowest())
 }
 
-// Returns the keys with a given count. There are none at zero or below. To find them, it walks the
-// buckets from the extreme whose count is nearer.
+// Returns the keys with a given count. There are none at zero or below. It walks to a count that's
+// near an extreme, and searches for any other.
 pub fn Tally.keys_at(self, count: Int) -> Keys<K> {
   claim result.lists(self, count)
   claim visits() <= 2 * @buckets_to_extreme(count) + 10
+  claim searches() <= Int(@buckets_to_extreme(count) > 32)
 
   @keys_in(@counts.ladder.find(count))
 }
@@ -320,6 +321,7 @@ pub fn Tally.keys_at(self, count: Int) -> Keys<K> {
 pub fn Tally.size_at(self, count: Int) -> Size {
   claim result == @number_at(count)
   claim visits() <= 2 * @buckets_to_extreme(count) + 10
+  claim searches() <= Int(@buckets_to_extreme(count) > 32)
 
   bucket = @counts.ladder.find(count)
   proof size_is_true(self, bucket)

@@ -16,7 +16,7 @@ pub type BucketId = u32
 pub const ground: BucketId = 0
 
 // A walk this long takes about as long as a search of the index.
-pub const longest_walk = 32
+const longest_walk = 32
 
 type Level = Int where it >= 0
 
@@ -66,7 +66,7 @@ pub fn Ladder.lowest(self) -> BucketId { @rungs[ground].higher }
 
 pub fn Ladder.highest(self) -> BucketId { @rungs[ground].lower }
 
-// Returns the bucket for a count, or the ground if there's none. It walks from the end whose count
+// Returns the bucket for a count, or the ground if there's none. It seeks from the end whose count
 // is nearer.
 pub fn Ladder.find(self, count: Int) -> BucketId {
   proved require @is_valid()
@@ -76,11 +76,12 @@ pub fn Ladder.find(self, count: Int) -> BucketId {
   }
 
   claim visits() <= 2 * @number_from_nearer_end(count) + 7
+  claim searches() <= Int(@number_from_nearer_end(count) > longest_walk)
 
   (lowest, highest) = (@lowest(), @highest())
   (low, high) = (@count(lowest), @count(highest))
   if not low <= count <= high { return ground }
-  bucket = @at_or_below(count, if count - low <= high - count { lowest } else { highest })
+  bucket = @seek(count, if count - low <= high - count { lowest } else { highest })
   if @count(bucket) == count { bucket } else { ground }
 }
 

@@ -9,6 +9,9 @@ import tally { Tally }
 // A walk over the large tally makes a call a hundred times slower, or more.
 const most_slowdown = 10
 
+// Only the large tally has to search for a far count, which takes about five times as long.
+const most_slowdown_with_search = 30
+
 const trials = 10
 const calls_in_trial = 50
 
@@ -53,6 +56,7 @@ type Call =
   | read_the_first_keys
   | read_the_first_buckets
   | find_near_an_extreme
+  | find_below_a_far_leader
   | raise_and_lower
   | raise_and_lower_far
   | raise_and_lower_past_many
@@ -87,6 +91,10 @@ fn Subject.make(edit self, call: Call) -> Bool {
       tally.ascending().first()?.size == @crowd and tally.descending().first()?.count == highest
     :find_near_an_extreme =>
       tally.size_at(lowest) == @crowd and tally.keys_at(highest - 2).first() == @buckets - 1
+    :find_below_a_far_leader => tally.raise(0, 1 << 60) == 1 << 60
+      and tally.size_at(highest) == 1
+      and tally.keys_at(count).first() == middle
+      and tally.remove(0) == 1 << 60
     :raise_and_lower => [3, 4].all(amount => {
       tally.raise(middle, amount) == count + amount and tally.lower(middle, amount) == count
     })
@@ -129,8 +137,11 @@ fn Subject.best_time(edit self, call: Call) -> Duration {
 fn main() -> u8 {
   var tiny = Subject.new(6, 2), large = Subject.new(3000, 20_000), passed = true
   for call in Call.all {
+    is_far = call is :find_below_a_far_leader | :raise_and_lower_past_many
+    slowdown = if is_far { most_slowdown_with_search } else { most_slowdown }
+
     // The extra microsecond allows for a coarse clock.
-    allowed = (tiny.best_time(call) + 1us) * most_slowdown
+    allowed = (tiny.best_time(call) + 1us) * slowdown
     taken = large.best_time(call)
     Console.print("{call.name}: took {taken}, and may take {allowed}")
     if taken > allowed { passed = false }
