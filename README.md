@@ -57,8 +57,8 @@ tally holds only the keys whose count is above zero.
 |-|-|-|
 | `increment(key)` | Adds one, and returns the new count. | Constant |
 | `decrement(key)` | Takes one, and returns the new count, or none if the key wasn't there. | Constant |
-| `raise(key, amount)` | Adds an amount, and returns the new count. It fails with `TooHigh` if that would pass 2^63 - 1. | Walks the buckets between the old count and the new one |
-| `lower(key, amount)` | Takes an amount, and returns the new count, which is zero if the key ran out, or none if it wasn't there. | Walks the buckets between the old count and the new one |
+| `raise(key, amount)` | Adds an amount, and returns the new count. It fails with `TooHigh` if that would pass 2^63 - 1. | Walks up to 32 buckets, or else searches |
+| `lower(key, amount)` | Takes an amount, and returns the new count, which is zero if the key ran out, or none if it wasn't there. | Walks up to 32 buckets, or else searches |
 | `raise_batch(entries)` | Raises each `(key, amount)` as if in the list's order, or fails with `BadEntry`. | Sorts the entries, and walks the buckets once |
 | `merge(other)` | Raises by a batch of another tally's standings. | Sorts the other's keys, and walks the buckets once |
 | `remove(key)` | Drops a key, and returns the count that it had, or none. | Constant |
@@ -68,7 +68,7 @@ tally holds only the keys whose count is above zero.
 | `leaders()`, `laggards()` | Go through the keys at those counts. | Constant for each key |
 | `standings()` | Goes through each `(key, count)`, highest first. | Constant for each key |
 | `ascending()`, `descending()` | Go through the buckets. Each has a `count`, a `size` and `keys()`. | Constant for each bucket |
-| `keys_at(count)`, `size_at(count)` | Go through the keys at a count, or say how many there are. | Walks the buckets from the extreme whose count is nearer |
+| `keys_at(count)`, `size_at(count)` | Go through the keys at a count, or say how many there are. | Walks up to 32 buckets from the extreme whose count is nearer, or else searches |
 | `lower_all(amount = 1)` | Lowers every count, and returns the keys that ran out, lowest first. | Constant for each key returned |
 | `halve()` | Halves every count, rounding down, and returns the keys that ran out, which are those that were at one. | Constant for each key in the tally, whatever its count |
 
@@ -81,10 +81,10 @@ tally holds only the keys whose count is above zero.
   first entry that can't be applied, from 0, and its `reason`, which is `:too_high` or `:negative`.
 - The calls that go through keys or buckets return iterators, which borrow the tally. Use `first()`
   for one key, and `list()` for a copy that you can hold while you change the tally.
-- If one key is far ahead of the rest, `keys_at` and `size_at` walk up from the lowest, even for the
-  runners-up. To read the top few counts, use `descending()`.
-- Raising a new key walks up from the lowest bucket. With many buckets, a batch is much quicker than
-  raising its entries one by one.
+- A search uses an index of the counts. Its time doesn't depend on how far the key moves, and grows
+  only with the logarithm of the number of buckets that the tally has ever opened. Keeping the index
+  up takes constant time for each bucket that opens or closes, and about 8 bytes for each.
+- A batch or a merge never searches. So for a few entries among many buckets, `raise` is quicker.
 - Passing a Str for a Text key copies it for the call. Passing a Text doesn't.
 - The times are expected, as a Map's are, and hold for each single call. The exception is that a
   call may pause to grow the tally's tables, when it holds more keys or buckets than it ever has.
@@ -108,9 +108,10 @@ bench/pauses/main.stet replaces a million text keys, five million times. The lon
 takes 0.2 to 0.7 ms, and test/pauses.stet finds no slow step that recurs from run to run. Build a
 benchmark with `stet build FILE -o tmp/bench`.
 
-Raising 9,106 clients by the bytes of 100,000 responses takes 0.2 s one by one, or 4 ms as a batch,
-and restoring that tally takes 3 ms. test/million.stet gives a batch of a million keys with
-different counts, restores a copy and merges it in, which takes about a second in all.
+A raise that passes many buckets takes about 0.4 µs among 10,000 of them, 1.3 µs among 100,000 and
+2 to 4 µs among a million, as bench/large/main.stet shows. So raising 100,000 clients by the bytes
+of a million responses takes under two seconds. test/million.stet gives a batch of a million keys
+with different counts, restores a copy and merges it in, which takes about a second in all.
 
 Halving a million Int keys takes 5 to 15 ms, or 80 ms if they all run out.
 
@@ -156,14 +157,21 @@ key's place in its bucket.
   that isn't refused takes two for each bucket, fifteen for each of the other's keys, and six more.
 - `lower_all` takes at most four looks for each key that it returns, and four more.
 - `halve` takes at most five looks for each key that the tally had, and four more.
-- `keys_at` and `size_at` take at most two looks for each whole number between their count and the
-  nearer extreme, and ten more. That says little when counts are far apart, as counts of bytes are.
-  It isn't proved that they skip the numbers that no key has.
+- `keys_at` and `size_at` take at most two looks for each bucket between their count and the
+  extreme whose count is nearer, and ten more.
+- Those two, `raise` and `lower` search the index at most once, and not at all if they pass 32
+  buckets or fewer.
+- The index's work isn't counted in looks, but in Stet's `cost.steps()`, which are roughly passes of
+  a loop. A search takes at most 170, and adding or removing a bucket at most 60, apart from growth.
 - `remove` never allocates, so it never stops to grow a table.
 
 **Where the proofs stop.** The proofs are checked for Text keys, and most for Int keys too, though
 the code for buckets is the same for every type of key. They assume that std's Map, List and sort
 are right, and that memory doesn't run out.
+
+It isn't proved that a search finds the right bucket. Its answer is checked on every call, and if it
+were wrong, the call would walk instead. So a fault in the index could cost time, but couldn't
+change an answer.
 
 A limit on looks isn't a limit on time. Only the calls that src/work.stet lists count as looks. That
 leaves out finding a key in the Map, sorting a batch, copying or freeing a key, growing a list, and
@@ -172,8 +180,12 @@ any loop that doesn't make those calls.
 **Only tested:**
 - That calls really take constant time. test/speed.stet times steps, reads and lowering beside 3,000
   buckets and 20,000 tied keys, after 3,000 other buckets have closed and 13,000 keys have left.
-  It also times raises and lowerings that pass few buckets, and small batches and merges. The times
-  above were measured by hand.
+  It also times near and far raises and lowerings, finding a count below a far leader, and small
+  batches and merges. The times above were measured by hand.
+- That a far raise or lowering is quick. test/bytes.stet gives six loads of up to a million calls
+  ten seconds each. test/far.stet times single calls among 100,000 buckets that were filled in six
+  orders, and then halved, lowered, restored, merged, drained and replaced. The tests in src/ check
+  that a search finds what a walk does, and that the index stays shallow.
 - That a large batch or merge is quick. test/million.stet has to take under ten seconds.
 - That a large halving is quick. test/halving.stet halves a million keys once, and then halves
   another million from the largest counts down to nothing. Each has to take under ten seconds.
