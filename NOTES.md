@@ -13,7 +13,7 @@ None.
 5. Lowering all counts returns exactly the keys that ran out, without visiting the others.
 6. Reading the highest or the lowest takes constant expected time, and so does each single step or
    `remove`. None may visit every key, however rarely. The one exception is that storage may grow
-   when the tally holds more keys or more buckets than it ever has.
+   when the tally holds more keys or more buckets than it ever has. A copy counts as a new tally.
 7. A tally holds exactly the keys whose count is above zero. A key's own memory is freed by the call
    in which it leaves, though the tally's tables may keep their size.
 8. A program that imports the package can be released.

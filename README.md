@@ -88,6 +88,7 @@ tally holds only the keys whose count is above zero.
 - Passing a Str for a Text key copies it for the call. Passing a Text doesn't.
 - The times are expected, as a Map's are, and hold for each single call. The exception is that a
   call may pause to grow the tally's tables, when it holds more keys or buckets than it ever has.
+  A copy counts as a new tally. It starts with no spare room, even if its original once held more.
 - A key is freed by the call in which it leaves, and the tables keep their size. The list that
   `lower_all` or `halve` returns is yours.
 
@@ -113,7 +114,12 @@ A raise that passes many buckets takes about 0.4 Âµs among 10,000 of them, 1.3 Â
 of a million responses takes under two seconds. test/million.stet gives a batch of a million keys
 with different counts, restores a copy and merges it in, which takes about a second in all.
 
-Halving a million Int keys takes 5 to 15 ms, or 80 ms if they all run out.
+Halving a million Int keys takes 30 to 65 ms in a tally that's in use, and has taken 100 to 150 ms
+on a busy machine. It takes 5 to 15 ms only if one batch has just filled the tally.
+
+A growing tally pauses each time that its tables double. With Text keys, that step takes 10 to 15 ms
+at 2^20 keys, 25 to 45 ms at 2^21 and 70 to 130 ms at 2^22. A copy of a million keys pauses for 1 to
+3 ms at its first new key. bench/large/main.stet times these pauses and the halvings.
 
 ## What's proved
 - A step changes its key's count by exactly one, but never below zero, and `remove` makes it zero.
