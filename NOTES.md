@@ -16,7 +16,8 @@ None.
    when the tally holds more keys or more buckets than it ever has. A copy counts as a new tally.
 7. A tally holds exactly the keys whose count is above zero. A key's own memory is freed by the call
    in which it leaves, though the tally's tables may keep their size.
-8. A program that imports the package can be released.
+8. A program that imports the package can be released. The exception is code under `must not panic`,
+   which may be refused for any call on a tally that it's given, other than `size` and `is_empty`.
 9. Raising or lowering a key by an amount leaves the tally as that many steps would. A batch leaves
    it as raising each entry in the list's order would, and a merge is a batch of the other's
    standings.
@@ -44,7 +45,6 @@ None.
 - `lower_all` lowers by one unless it's given another amount, and a key whose count would pass zero
   has run out. The list that it returns is the caller's.
 - A step down for a key that isn't counted changes nothing, and returns none.
-- A program under `must not panic` needn't be able to call `increment`.
 - Lowering all counts isn't a step, so it doesn't change the order of tied keys. A key that steps
   to their count afterward goes behind them.
 - A key that leaves and comes back starts from zero, and goes to the end of the line.

@@ -1,4 +1,5 @@
 # Reviews
+The owner has settled all five questions below. NOTES.md and README.md have the outcome.
 
 ## 2027-01-08, at b08e774
 No bug was found.
