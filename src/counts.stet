@@ -268,6 +268,15 @@ inline fn Counts.transfer(edit self, slot: Slot, to: BucketId) {
 
   bucket = @queues.queue_of(slot)
   @queues.move(slot, to)
+
+  // The other buckets still have their first slots. Saying so makes the proof quick.
+  prove every other in 1..@ladder.capacity() {
+    if other != bucket and @ladder.is_open(other) { not @queues.is_empty(other) }
+  } by {
+    first = (old @queues).first(BucketId(other))
+    prove first < @size() and @queues.home(first) == other
+  }
+
   proof size_is_zero_if_empty(@queues, bucket)
   if @queues.size(bucket) == 0 { @ladder.close(bucket) }
 }

@@ -65,8 +65,6 @@ pub fn Index.search(self, rungs: [Rung], count: Int) -> BucketId {
   section = @tree.last_where(node => height(rungs, @sections[node].first) <= count)
   var bucket = @sections[section].first
   for _ in 1..@sections[section].size {
-    invariant bucket < @capacity()
-
     if height(rungs, rungs[bucket].higher) > count { break }
     bucket = rungs[bucket].higher
   }

@@ -96,6 +96,8 @@ pub fn Ladder.at_or_below(self, count: Int, start: BucketId) -> BucketId {
   var bucket = start
   while @count(bucket) > count {
     invariant @is_open(bucket) and @count_of(bucket) <= @count_of(start)
+
+    // Each bucket that it has left was too high, so the first that isn't is the answer.
     invariant bucket == start
       or (count < @count_of(start)
         and @higher(bucket) != ground

@@ -121,8 +121,6 @@ fn Tree.rebalance(edit self, start: NodeId, repairs: Size) {
 
   var node = start
   for _ in 0..repairs {
-    invariant node < @capacity() and @capacity() == old @capacity()
-
     if node == no_node {
       if @last_waiting == no_node { return }
       node = @take_waiting()

@@ -4,8 +4,9 @@ import ./index { Index }
 import ./ladder { Ladder }
 import ./queues { Queues }
 
-// How often the call has looked at a bucket or at a key's link. Outside their own modules, these
-// calls are the only way to do that, so a walk over the buckets or along a line has to make them.
+// How often the call has looked at a bucket or at a key's link. Outside their own modules and the
+// index, these calls are the only way to do that, so a walk over the buckets or along a line has to
+// make them.
 pub spec fn visits() -> Int {
   Ladder.count.calls.size
     + Ladder.higher.calls.size
