@@ -7,7 +7,7 @@ must only panic explicitly
 
 import cost
 import ./ladder { BucketId, Rung, ground, height }
-import ./tree { NodeId, Tree, no_node }
+import ./tree { NodeId, Tree, left, most_depth, no_node, right }
 
 // A section's number is that of its node in the tree.
 type SectionId = NodeId
@@ -62,9 +62,20 @@ pub fn Index.search(self, rungs: [Rung], count: Int) -> BucketId {
   claim result < @capacity()
   claim cost.steps() <= 170
 
-  section = @tree.last_where(node => height(rungs, @sections[node].first) <= count)
+  var section = bottom, node = @tree.root()
+  for _ in 0..most_depth {
+    invariant section < @sections.size and node < @sections.size
+
+    if node == no_node { break }
+    is_low_enough = height(rungs, @sections[node].first) <= count
+    section = if is_low_enough { node } else { section }
+    node = @tree.child(node, if is_low_enough { right } else { left })
+  }
+
   var bucket = @sections[section].first
   for _ in 1..@sections[section].size {
+    invariant bucket < @capacity()
+
     if height(rungs, rungs[bucket].higher) > count { break }
     bucket = rungs[bucket].higher
   }

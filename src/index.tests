@@ -1,6 +1,11 @@
 import random
 import ./ladder { Ladder }
 
+fn in_order(tree: Tree, node: NodeId) -> List<NodeId> {
+  if node == no_node { return [] }
+  in_order(tree, tree.child(node, left)) + [node] + in_order(tree, tree.child(node, right))
+}
+
 // The sections divide the ring in order, and none is too small. All the others are spare.
 fn expect_true_sections(ladder: Ladder) {
   index = ladder.index
@@ -16,10 +21,7 @@ fn expect_true_sections(ladder: Ladder) {
     }
   }
 
-  for at, id in used {
-    expect index.tree.last_where(node => used[..=at].has(node)) == id
-  }
-
+  expect in_order(index.tree, index.tree.root()) == used[1..]
   var spare = index.first_spare
   while spare != bottom {
     expect not used.has(spare)

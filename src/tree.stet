@@ -21,12 +21,12 @@ pub const no_node: NodeId = 0
 const most_repairs = 8
 
 // No rank reaches 64 before 2^64 nodes have been added, and a path has two nodes of each.
-const most_depth = 128
+pub const most_depth = 128
 
-type Side = Int where 0 <= it <= 1
+pub type Side = Int where 0 <= it <= 1
 
-const left: Side = 0
-const right: Side = 1
+pub const left: Side = 0
+pub const right: Side = 1
 
 // The nodes that wait for a repair form a queue, which starts from no_node. One that's removed
 // stays in the queue, and needs nothing when its turn comes.
@@ -56,17 +56,18 @@ pub fn Tree.grow(edit self) {
   @nodes.push(Node {})
 }
 
-// Returns the last node that passes a test, or no_node. Those that pass have to come first.
-pub fn Tree.last_where(self, passes: fn(NodeId) -> Bool) -> NodeId {
-  var found = no_node, node = @child(no_node, left)
-  for _ in 0..most_depth {
-    if node == no_node { break }
-    has_passed = passes(node)
-    found = if has_passed { node } else { found }
-    node = @child(node, if has_passed { right } else { left })
-  }
+pub fn Tree.root(self) -> NodeId {
+  claim result < @capacity()
 
-  found
+  @child(no_node, left)
+}
+
+// The nodes on the left come before this one, and those on the right come after.
+pub fn Tree.child(self, node: NodeId, side: Side) -> NodeId {
+  proved require node < @capacity()
+  claim result < @capacity()
+
+  @nodes[node].children[side]
 }
 
 // Adds a node between two neighbors. At either end, the one that's missing is no_node.
@@ -212,12 +213,6 @@ fn Tree.link(edit self, parent: NodeId, side: Side, child: NodeId) {
 
   @nodes[parent].children[side] = child
   @nodes[child].parent = parent
-}
-
-fn Tree.child(self, node: NodeId, side: Side) -> NodeId {
-  proved require node < @capacity()
-
-  @nodes[node].children[side]
 }
 
 // Which of its parent's children a node is.

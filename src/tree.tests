@@ -73,14 +73,6 @@ fn Spot.among(self, count: Int, edit rng: Rng) -> Int {
   }
 }
 
-test "a search finds the last node that passes, or none" (seed: u32, size: u8) {
-  var rng = random.new(seed), subject = Subject {}
-  for count in 1..=Int(size) % 40 { subject.add(rng.below(count)) }
-  for end in 0..=subject.order.size {
-    expect subject.tree.last_where(node => subject.order[..end].has(node)) == subject.at(end - 1)
-  }
-}
-
 test "the tree stays shallow as it fills, turns over and drains, in any order" {
   var rng = random.new(1), subject = Subject {}
   (coming, going) = (each(Spot.all), each(Spot.all))
