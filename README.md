@@ -167,8 +167,9 @@ key's place in its bucket.
   extreme whose count is nearer, and ten more.
 - Those two, `raise` and `lower` search the index at most once, and not at all if they pass 32
   buckets or fewer.
-- The index's work isn't counted in looks, but in Stet's `cost.steps()`, which are roughly passes of
-  a loop. A search takes at most 170, and adding or removing a bucket at most 60, apart from growth.
+- The index's work isn't counted in looks, and has limits of its own. A search reads at most 160
+  counts. Opening or closing a bucket passes at most 46 others to regroup them, and makes at most
+  eight repairs to the index's tree.
 - `remove` never allocates, so it never stops to grow a table.
 
 **Where the proofs stop.** The proofs are checked for Text keys, and most for Int keys too, though

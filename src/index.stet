@@ -5,7 +5,6 @@
 
 must only panic explicitly
 
-import cost
 import ./ladder { BucketId, Rung, ground, height }
 import ./tree { NodeId, Tree, left, most_depth, no_node, right }
 
@@ -60,7 +59,7 @@ pub fn Index.grow(edit self) {
 pub fn Index.search(self, rungs: [Rung], count: Int) -> BucketId {
   proved require @covers(rungs)
   claim result < @capacity()
-  claim cost.steps() <= 170
+  claim height.calls.size <= 160
 
   var section = bottom, node = @tree.root()
   for _ in 0..most_depth {
@@ -87,7 +86,7 @@ pub fn Index.search(self, rungs: [Rung], count: Int) -> BucketId {
 pub inline fn Index.add(edit self, rungs: [Rung], bucket: BucketId, lower: BucketId) {
   proved require @covers(rungs) and bucket < @capacity() and lower < @capacity()
   claim @capacity() == old @capacity()
-  claim cost.steps() <= 60
+  claim above.calls.size <= 46 and Tree.add.calls.size <= 1
 
   section = @section_of[lower]
   @section_of[bucket] = section
@@ -98,7 +97,7 @@ pub inline fn Index.add(edit self, rungs: [Rung], bucket: BucketId, lower: Bucke
 pub inline fn Index.remove(edit self, rungs: [Rung], bucket: BucketId, higher: BucketId) {
   proved require @covers(rungs) and bucket < @capacity() and higher < @capacity()
   claim @capacity() == old @capacity()
-  claim cost.steps() <= 60
+  claim above.calls.size <= 46 and Tree.add.calls.size <= 1
 
   section = @section_of[bucket]
   Section { first, size, .. } = @sections[section]
@@ -128,7 +127,7 @@ fn Index.split(edit self, rungs: [Rung], section: SectionId, size: Size) {
   for _ in 0..size / 2 {
     invariant middle < @capacity()
 
-    middle = rungs[middle].higher
+    middle = above(rungs, middle)
   }
 
   upper = @first_spare
@@ -169,10 +168,17 @@ fn Index.hand_over(
     invariant @capacity() == old @capacity() and bucket < @capacity()
 
     @section_of[bucket] = to
-    bucket = rungs[bucket].higher
+    bucket = above(rungs, bucket)
   }
 
   @section_of[bucket]
+}
+
+// Regrouping only moves along the ladder by this call, so that the claims can count it.
+fn above(rungs: [Rung], bucket: BucketId) -> BucketId {
+  proved require bucket < rungs.size
+
+  rungs[bucket].higher
 }
 
 // The claims are written in these terms.

@@ -11,8 +11,6 @@
 
 must only panic explicitly
 
-import cost
-
 pub type NodeId = u32
 
 // Stands for a missing node. It also has the root as its left child, and so comes after the rest.
@@ -74,7 +72,7 @@ pub fn Tree.child(self, node: NodeId, side: Side) -> NodeId {
 pub fn Tree.add(edit self, node: NodeId, before: NodeId, after: NodeId) {
   proved require node < @capacity() and before < @capacity() and after < @capacity()
   claim @capacity() == old @capacity()
-  claim cost.steps() <= 10
+  claim Tree.repair.calls.size <= 8
 
   @add_leaf(node, before, after)
   @rebalance(node, most_repairs)
