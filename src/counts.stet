@@ -166,6 +166,8 @@ pub fn Counts.lower_all(edit self, amount: Int) {
   claim @is_valid() and identical(@queues, old @queues) and @bucket_room() == old @bucket_room()
   claim every slot in 0..@size() { @count_of(slot) == (old self).count_of(slot) - amount }
 
+  // An importer's release can't find this step by itself.
+  proof has_a_slot(self, @ladder.lowest())
   @ladder.lower_all(amount)
 }
 
