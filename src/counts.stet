@@ -3,7 +3,7 @@
 
 must only panic explicitly
 
-import ./ladder { BucketId, Ladder, ground, too_many_keys }
+import ./ladder { BucketId, Ladder, as_many_are_above, ground, too_many_keys }
 import ./queues {
   Queues, Slot, is_alone_or_not, no_slot, queues_have_slots, size_counts_slots,
   size_is_zero_if_empty,
@@ -94,6 +94,10 @@ pub fn Counts.push_at(edit self, count: Int, below: BucketId) -> ignorable Bucke
   bucket = if @ladder.count(below) == count { below } else { @open_above(below, count) }
   @queues.push(bucket)
   proof open_buckets_have_slots(self)
+
+  // These make the proof quick, which matters in an importer's release.
+  prove @ladder.keeps_above(old @ladder, count)
+  proof as_many_are_above(@ladder, old @ladder, count)
   bucket
 }
 
@@ -123,6 +127,9 @@ pub fn Counts.jump(edit self, slot: Slot, count: Int, below: BucketId) -> ignora
     @split_off(slot, count, below)
   }
 
+  // An importer's release can't find these steps by itself.
+  prove if (old self).count_of(slot) <= count { @ladder.keeps_above(old @ladder, count) }
+  proof as_many_are_above(@ladder, old @ladder, count)
   landed
 }
 
@@ -254,9 +261,11 @@ inline fn Counts.split_off(
   claim @is_last_at(slot, count) and result == @queues.home(slot)
   claim every other in 0..@size() { other == slot or @keeps(other, old self, other) }
   claim @bucket_room() <= max(old @bucket_room(), @size())
+  claim @ladder.keeps_above(old @ladder, count)
 
   opened = @open_above(below, count)
   @queues.move(slot, opened)
+  proof others_keep_a_slot(@queues, old self, slot)  // This makes the proof quick.
   proof open_buckets_have_slots(self)
   opened
 }
@@ -267,18 +276,11 @@ inline fn Counts.transfer(edit self, slot: Slot, to: BucketId) {
   claim @is_valid() and @size() == old @size() and @is_last_at(slot, (old @ladder).count_of(to))
   claim every other in 0..@size() { other == slot or @keeps(other, old self, other) }
   claim @bucket_room() == old @bucket_room()
+  claim @ladder.keeps_all_but(old @ladder, (old @queues).home(slot))
 
   bucket = @queues.queue_of(slot)
   @queues.move(slot, to)
-
-  // The other buckets still have their first slots. Saying so makes the proof quick.
-  prove every other in 1..@ladder.capacity() {
-    if other != bucket and @ladder.is_open(other) { not @queues.is_empty(other) }
-  } by {
-    first = (old @queues).first(BucketId(other))
-    prove first < @size() and @queues.home(first) == other
-  }
-
+  proof others_keep_a_slot(@queues, old self, slot)  // This makes the proof quick.
   proof size_is_zero_if_empty(@queues, bucket)
   if @queues.size(bucket) == 0 { @ladder.close(bucket) }
 }
@@ -415,6 +417,23 @@ proof fn open_buckets_have_slots(counts: Counts) {
 proof fn has_a_slot(counts: Counts, bucket: BucketId) {
   require counts.is_valid(), counts.ladder.is_open(bucket)
   claim bucket == ground or counts.is_in_use(counts.ladder.count_of(bucket))
+}
+
+// Moving a slot can only empty the bucket that it left.
+proof fn others_keep_a_slot(queues: Queues, before: Counts, moved: Slot) {
+  require before.is_valid(), queues.is_valid(), queues.slot_count() == before.size()
+  require every slot in 0..before.size() {
+    slot == moved or queues.home(slot) == before.queues.home(slot)
+  }
+
+  claim every bucket in 1..before.ladder.capacity() {
+    if bucket != before.queues.home(moved) and before.ladder.is_open(bucket) {
+      not queues.is_empty(bucket)
+    }
+  } by {
+    first = before.queues.first(BucketId(bucket))
+    prove first < before.size() and queues.home(first) == bucket
+  }
 }
 
 // A halving pays for each bucket with the slots that began there. One with an even count has no

@@ -330,6 +330,14 @@ pub spec fn Ladder.keeps_all_but(self, before: Ladder, changed: Int) -> Bool {
   }
 }
 
+// The same buckets are above a count as were before.
+pub spec fn Ladder.keeps_above(self, before: Ladder, count: Int) -> Bool {
+  every bucket in 0..1 << 32 {
+    (@is_open(bucket) and @count_of(bucket) > count)
+      == (before.is_open(bucket) and before.count_of(bucket) > count)
+  }
+}
+
 pub spec fn Ladder.is_valid(self) -> Bool {
   @is_open(ground)
     and @rungs.size <= 1 << 32
@@ -377,5 +385,11 @@ pub proof fn more_are_above(ladder: Ladder, low: Int, high: Int) {
     if ladder.is_open(bucket) and low < ladder.count_of(bucket) <= high {
       ladder.number_above(low) > ladder.number_above(high)
     }
+  }
+}
+
+pub proof fn as_many_are_above(ladder: Ladder, before: Ladder, count: Int) {
+  claim if ladder.keeps_above(before, count) {
+    ladder.number_above(count) == before.number_above(count)
   }
 }
