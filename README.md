@@ -84,7 +84,8 @@ tally holds only the keys whose count is above zero.
 - A search uses an index of the counts. Its time doesn't depend on how far the key moves, and grows
   only with the logarithm of the number of buckets that the tally has ever opened. Keeping the index
   up takes constant time for each bucket that opens or closes, and about 8 bytes for each.
-- A batch or a merge never searches. So for a few entries among many buckets, `raise` is quicker.
+- A batch or a merge walks, and doesn't search. So for a few entries among many buckets, `raise` is
+  quicker.
 - Passing a Str for a Text key copies it for the call. Passing a Text doesn't.
 - The times are expected, as a Map's are, and hold for each single call. The exception is that a
   call may pause to grow the tally's tables, when it holds more keys or buckets than it ever has.
