@@ -1,11 +1,6 @@
 import sim
 import tasks
-
-fn tally_of(words: Str) -> Tally<Text> {
-  var tally = Tally<Text>.new()
-  for word in words.words() { tally.increment(word) }
-  tally
-}
+import ./tests/helpers { tally_of }
 
 test "a key steps up from zero and back down" {
   var tally = Tally<Text>.new()

@@ -1,5 +1,6 @@
 import random
 import ./ladder { Ladder }
+import ./spots { Spot }
 
 fn in_order(tree: Tree, node: NodeId) -> List<NodeId> {
   if node == no_node { return [] }
@@ -32,27 +33,15 @@ fn expect_true_sections(ladder: Ladder) {
   expect used.size == index.sections.size
 }
 
-type Spot = lowest | highest | middle | anywhere
-
 test "sections split and dissolve as the ladder fills and drains, in any order" {
   var rng = random.new(1), ladder = Ladder.new(), open = List<BucketId>()
   (coming, going) = (each(Spot.all), each(Spot.all))
   for size in [250, 0, 90] {
     for turn in 1..=500 {
       if open.size > size {
-        ladder.close(open.remove(match going {
-          :lowest => 0
-          :highest => open.size - 1
-          :middle => open.size / 2
-          :anywhere => rng.below(open.size)
-        }))
+        ladder.close(open.remove(going.among(open.size, edit rng)))
       } else {
-        at = match coming {
-          :lowest => 0
-          :highest => open.size
-          :middle => open.size / 2
-          :anywhere => rng.below(open.size + 1)
-        }
+        at = coming.among(open.size + 1, edit rng)
 
         // The counts are spread out first, so that there's a gap above each.
         for place, bucket in open { ladder.relabel(bucket, place + 1) }

@@ -1,4 +1,5 @@
-import random { Rng }
+import random
+import ./spots { Spot }
 
 // A tree, and a plain list of the nodes that it should have, in order.
 type Subject {
@@ -60,18 +61,6 @@ fn Subject.check(self) -> Int {
 }
 
 fn Subject.is_shallow(self) -> Bool { 2.pow(@check() / 2) <= @added + 1 }
-
-type Spot = first | last | middle | near_the_end | anywhere
-
-fn Spot.among(self, count: Int, edit rng: Rng) -> Int {
-  match self {
-    :first => 0
-    :last => count - 1
-    :middle => count / 2
-    :near_the_end => max(count - 1 - rng.below(4), 0)
-    :anywhere => rng.below(count)
-  }
-}
 
 test "the tree stays shallow as it fills, turns over and drains, in any order" {
   var rng = random.new(1), subject = Subject {}

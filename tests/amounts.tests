@@ -4,8 +4,7 @@ import random
 import sim
 import tally { Tally, TooHigh }
 import tasks
-
-const largest = Int.max_value()
+import ./helpers { largest }
 
 test "a key that's raised or lowered goes behind its ties, unless the amount is zero" {
   var tally = Tally<Text>.new()

@@ -1,14 +1,7 @@
 // Tests of batches and merges, and of saving and restoring a tally.
 
 import tally { BadEntry, Tally }
-
-const largest = Int.max_value()
-
-fn raised_in_turn(entries: [(Text, Int)]) -> Tally<Text> {
-  var tally = Tally<Text>.new()
-  for (key, amount) in entries { tally.raise(key, amount) }
-  tally
-}
+import ./helpers { largest, raised_in_turn }
 
 test "a batch may be unsorted, name a key twice, or be empty" {
   var tally = raised_in_turn([("a", 4), ("b", 1)])

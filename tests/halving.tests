@@ -1,14 +1,7 @@
 // Tests of halving every count.
 
 import tally { Tally }
-
-const largest = Int.max_value()
-
-fn raised_in_turn(entries: [(Text, Int)]) -> Tally<Text> {
-  var tally = Tally<Text>.new()
-  for (key, amount) in entries { tally.raise(key, amount) }
-  tally
-}
+import ./helpers { largest, raised_in_turn }
 
 test "halving rounds down, and returns the keys that ran out, until none are left" {
   var tally = raised_in_turn([("a", 10), ("b", 7), ("c", 1), ("d", 2), ("e", 1)])
