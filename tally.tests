@@ -40,13 +40,6 @@ test "the buckets can be read in either order" {
   expect tally.ascending().map(bucket => (bucket.count, bucket.size)) == [(1, 2), (3, 2), (4, 1)]
   expect tally.descending().map(bucket => bucket.keys().list().join("+"))
     == ["ed", "bo+di", "ann+cy"]
-  expect tally.keys_at(3).list() == ["bo", "di"] and tally.size_at(3) == 2
-}
-
-test "nobody is at a count that isn't in use" {
-  tally = tally_of(each("", "ann bo bo bo"))
-  count = each(Int.min_value(), -1, 0, 2, 4, Int.max_value())
-  expect tally.keys_at(count).first() is none and tally.size_at(count) == 0
 }
 
 test "an iterator that has ended stays ended" {

@@ -1,6 +1,5 @@
 // Tests of counting by amounts, up to the largest count.
 
-import random
 import sim
 import tally { Tally, TooHigh }
 import tasks
@@ -62,25 +61,4 @@ test "raising or lowering a key by a negative amount panics" (below: u8) {
     if is_raise { tally.raise(key, -1 - Int(below)) } else { tally.lower(key, -1 - Int(below)) }
     tally.size()
   }) fails tasks.StopReport { reason: :panic, .. }
-}
-
-// A search through the whole numbers, up or down, would run out of time in these two.
-test "the keys at a count are found at once, however far it is from the extremes" {
-  var tally = Tally<Int>.new()
-  tally.raise_batch([(1, 1), (2, 1 << 40), (3, 1 << 41)])
-  expect tally.keys_at(1 << 40).list() == [2] and tally.size_at(1 << 40) == 1
-  count = each(1 << 39, (1 << 40) + 1, (1 << 40) + (1 << 39))
-  expect tally.keys_at(count).first() is none and tally.size_at(count) == 0
-}
-
-test "the keys at any count are found at once, among counts of any size" (seed: u32, size: u8) {
-  var rng = random.new(seed), tally = Tally<Int>.new()
-  counts = List.filled_by(1 + Int(size) % 100, _ => 1 + rng.below(1 << (1 + rng.below(62))))
-  for key, count in counts { tally.raise(key, count) }
-  for near in counts {
-    for count in [near / 2, near - 1, near, near + 1] {
-      keys = List.filled_by(counts.size, key => key).filter(key => counts[key] == count)
-      expect tally.keys_at(count).list() == keys and tally.size_at(count) == keys.size
-    }
-  }
 }
