@@ -111,13 +111,6 @@ test "lowering by a negative amount panics, and doesn't raise the counts" (below
   }) fails tasks.StopReport { reason: :panic, .. }
 }
 
-test "lowering lets go of every key that runs out" {
-  var tally = Tally<Int>.new()
-  for key in 0..1000 { tally.increment(key) }
-  tally.increment(0)
-  expect tally.lower_all().size == 999 and tally.keys.keys() == [0]
-}
-
 test "a steady turnover of keys needs no more buckets" {
   var tally = Tally<Int>.new()
   for key in 0..1000 {
@@ -129,73 +122,55 @@ test "a steady turnover of keys needs no more buckets" {
   expect tally.size() == 2 and tally.counts.queues.queue_count() == 4
 }
 
-test "keys that have left aren't held, however they left and however many buckets there are" {
+type Way = decrement | remove | lower | lower_all
+
+test "a key that has left isn't held, however it left and however many buckets there are" {
   var tally = Tally<Int>.new()
-  spread = each(0, 1)
-  for key in -100..0 {
-    for _ in 0..2000 + spread * key { tally.increment(key) }
-  }
-
-  way = each(0..3)
-  for key in 0..1000 {
-    tally.increment(key)
-    match way {
-      0 => expect tally.decrement(key) == 0
-      1 => expect tally.remove(key) == 1
-      else => expect tally.lower_all() == [key]
-    }
-
-    expect tally.size() == 100 and tally.keys.size == 100
-  }
-}
-
-test "a thousand different counts don't keep a key that has left" {
-  var tally = Tally<Int>.new()
-  for key in 1..=1000 {
-    for _ in 0..key { tally.increment(-key) }
-  }
-
+  (way, others, spread) = (each(Way.all), each(100, 1000), each(0, 1))
+  for key in -others..0 { tally.raise(key, 30_000 + spread * key) }
   for key in 0..20_000 {
     tally.increment(key)
-    tally.decrement(key)
-    expect tally.keys.size == 1000
+    match way {
+      :decrement => expect tally.decrement(key) == 0
+      :remove => expect tally.remove(key) == 1
+      :lower => expect tally.lower(key, 2) == 0
+      :lower_all => expect tally.lower_all() == [key]
+    }
+
+    expect tally.size() == others and tally.keys.size == others
   }
 }
 
-test "a key at zero is in no answer" {
-  var tally = tally_of("ann bo cy di bo")
-  tally.decrement("ann")
-  tally.decrement("bo")
-  expect tally.size() == 3 and tally.laggards().list() == ["cy", "di", "bo"]
+test "a key that has left is in no answer, and comes back at the end of the line" {
+  var tally = tally_of("a b c d e b f f f g g g")
+  expect tally.remove("a") == 1 and tally.decrement("d") == 0 and tally.decrement("b") == 1
+  expect tally.size() == 5 and tally.keys.size == 5 and tally.laggards().list() == ["c", "e", "b"]
   expect tally.keys_at(0).first() is none and tally.size_at(0) == 0
-  expect tally.decrement("ann") is none and tally.remove("ann") is none
-  expect tally.lower_all() == ["cy", "di", "bo"]
-  expect tally.is_empty() and tally.leaders().first() is none and tally.size_at(0) == 0
+  for key in ["a", "d"] {
+    expect tally.decrement(key) is none and tally.remove(key) is none
+  }
+
+  for key in ["a", "d", "c"] { tally.increment(key) }
+  expect tally.laggards().list() == ["e", "b", "a", "d"]
+
+  // These run out of two buckets at once.
+  expect tally.lower_all(2) == ["e", "b", "a", "d", "c"]
+    and tally.keys.keys().sorted() == ["f", "g"]
+  expect tally.decrement("d") is none and tally.increment("b") == 1
+  expect tally.leaders().list() == ["f", "g", "b"] and tally.lower_all() == ["f", "g", "b"]
+  expect tally.is_empty() and tally.keys.is_empty()
+  expect tally.leaders().first() is none and tally.size_at(0) == 0
 }
 
-test "a growing tally holds no key that has left, and keeps the rest in order" {
+test "a long tie keeps its order as keys leave it, and isn't held once it runs out" {
   var tally = Tally<Int>.new()
-  for key in 0..1200 {
+  for key in 0..1300 {
     tally.increment(key)
     if key % 5 == 0 { tally.decrement(key) }
     expect tally.keys.size == key - key / 5
   }
 
-  expect tally.laggards().list() == List.filled_by(1200, key => key).filter(key => key % 5 != 0)
-}
-
-test "keys that leave from the front and the middle don't disturb a tie" {
-  var tally = tally_of("a b c d")
-  expect tally.remove("a") == 1 and tally.decrement("c") == 0 and tally.keys.size == 2
-  tally.increment("a")
-  tally.increment("c")
-  expect tally.leaders().list() == ["b", "d", "a", "c"]
-  expect tally.lower_all() == ["b", "d", "a", "c"] and tally.keys.is_empty()
-}
-
-test "keys that run out of several buckets are gone, and come back at the end of the line" {
-  var tally = tally_of("a a a b c c d e e e")
-  expect tally.lower_all(2) == ["b", "d", "c"] and tally.keys.keys().sorted() == ["a", "e"]
-  expect tally.decrement("d") is none and tally.increment("b") == 1
-  expect tally.leaders().list() == ["a", "e", "b"]
+  tied = List.filled_by(1300, key => key).filter(key => key % 5 != 0)
+  expect tally.laggards().list() == tied and tally.increment(1) == 2
+  expect tally.lower_all() == tied[1..] and tally.keys.keys() == [1]
 }
