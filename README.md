@@ -107,12 +107,12 @@ bench/main.stet times other sizes beside a plain Map, and keys that never come b
 takes about 70 ns for each key that runs out of a hundred thousand, and 200 ns out of a million.
 
 bench/pauses/main.stet replaces a million text keys, five million times. The longest replacement
-takes 0.2 to 0.7 ms, and test/pauses.stet finds no slow step that recurs from run to run. Build a
+takes 0.2 to 0.7 ms, and test/step_pauses.stet finds no slow step that recurs from run to run. Build a
 benchmark with `stet build FILE -o tmp/bench`.
 
 A raise that passes many buckets takes about 0.4 µs among 10,000 of them, 1.3 µs among 100,000 and
 2 to 4 µs among a million, as bench/large/main.stet shows. So raising 100,000 clients by the bytes
-of a million responses takes under two seconds. test/million.stet gives a batch of a million keys
+of a million responses takes under two seconds. test/batches.stet gives a batch of a million keys
 with different counts, restores a copy and merges it in, which takes about a second in all.
 
 Halving a million Int keys takes 30 to 65 ms in a tally that's in use, and has taken 100 to 150 ms
@@ -190,14 +190,14 @@ any loop that doesn't make those calls.
   buckets and 20,000 tied keys, after 3,000 other buckets have closed and 13,000 keys have left.
   It also times near and far raises and lowerings, finding a count below a far leader, and small
   batches and merges. The times above were measured by hand.
-- That a far raise or lowering is quick. test/bytes.stet gives six loads of up to a million calls
-  ten seconds each. test/far.stet times single calls among 100,000 buckets that were filled in six
+- That a far raise or lowering is quick. test/far_raise_loads.stet gives six loads of up to a million calls
+  ten seconds each. test/far_raise_pauses.stet times single calls among 100,000 buckets that were filled in six
   orders, and then halved, lowered, restored, merged, drained and replaced. The tests in src/ check
   that a search finds what a walk does, and that the index stays shallow.
-- That a large batch or merge is quick. test/million.stet has to take under ten seconds.
+- That a large batch or merge is quick. test/batches.stet has to take under ten seconds.
 - That a large halving is quick. test/halving.stet halves a million keys once, and then halves
   another million from the largest counts down to nothing. Each has to take under ten seconds.
-- That no step pauses in a tally that has stopped growing. test/pauses.stet times each one while a
+- That no step pauses in a tally that has stopped growing. test/step_pauses.stet times each one while a
   million keys are replaced, and while smaller tallies drain and fill again.
 - That a key's memory is really freed. test/memory.stet fills and empties 15 tallies, each with
   40 MB of keys, and has to stay under 100 MB. It peaks at 60 MB.
