@@ -2,25 +2,23 @@
 // through the buckets for each entry would take hours.
 
 import tally { Tally }
+import ./support/timing { is_in_time }
 
 const million = 1_000_000
-const time_limit = 10s
 
-fn main() -> u8 {
-  start = Clock.monotonic()
+fn fill_restore_and_merge() -> Bool {
   var first = Tally<Int>.new(), second = Tally<Int>.new()
   first.raise_batch(List.filled_by(million, key => (key, 1 + 7919 * key % million)))
   second.raise_batch(first.standings().list())
   first.merge(second)
-  is_right = first.size() == million
+  first.size() == million
     and first.ascending().count() == million
     and first.highest() == 2_000_000
     and first.leaders().list() == [982_321]
     and first.lowest() == 2
     and first.laggards().list() == [0]
-  if not is_right { panic("the merged tally is wrong") }
+}
 
-  taken = Clock.monotonic() - start
-  Console.print("took {taken}, and may take {time_limit}")
-  if taken < time_limit { 0 } else { 1 }
+fn main() -> u8 {
+  if is_in_time("a batch, a restore and a merge", _ => fill_restore_and_merge()) { 0 } else { 1 }
 }

@@ -1,20 +1,8 @@
 // Times loads like a count of bytes, where each raise or lowering is a call of its own and passes
 // many buckets. A walk through those buckets would take minutes.
 
-import tally { BadEntry, Tally, TooHigh }
-
-const time_limit = 10s
-
-// Gives up as soon as the time has run out, so that a slow tally fails without a long wait.
-type Deadline { at: MonotonicTime }
-data OutOfTime { call: Int }
-
-fn Deadline.repeat(self, calls: Int, call: fn(Int) fails TooHigh) fails TooHigh | OutOfTime {
-  for n in 0..calls {
-    call(n)
-    if Clock.monotonic() > @at { fail OutOfTime { call: n } }
-  }
-}
+import tally { Tally }
+import ./support/timing { Deadline, is_in_time }
 
 fn has_shape(tally: Tally<Int>, buckets: Int, first: (Int, Int), last: (Int, Int)) -> Bool {
   standings = tally.standings().list()
@@ -80,7 +68,7 @@ fn scatter_after_draining(deadline: Deadline) -> Bool {
 
 type Load = responses | scattered | lowered | rising | tied | drained
 
-fn Load.is_right(self, deadline: Deadline) -> Bool fails BadEntry | OutOfTime | TooHigh {
+fn Load.is_right(self, deadline: Deadline) -> Bool {
   var tally = Tally<Int>.new()
   match self {
     :responses => count_responses(deadline)
@@ -92,23 +80,10 @@ fn Load.is_right(self, deadline: Deadline) -> Bool fails BadEntry | OutOfTime | 
   }
 }
 
-fn Load.is_in_time(self) -> Bool {
-  start = Clock.monotonic()
-  is_right = @is_right(Deadline { at: start + time_limit }) catch OutOfTime(late) {
-    Console.print("{@name}: ran out of time at call {late.call}")
-    return false
-  }
-
-  if not is_right { panic("{@name} gave a wrong answer") }
-  taken = Clock.monotonic() - start
-  Console.print("{@name}: took {taken}, and may take {time_limit}")
-  taken < time_limit
-}
-
 fn main() -> u8 {
   var passed = true
   for load in Load.all {
-    if not load.is_in_time() { passed = false }
+    if not is_in_time(load.name, deadline => load.is_right(deadline)) { passed = false }
   }
 
   if passed { 0 } else { 1 }

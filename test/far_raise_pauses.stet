@@ -3,10 +3,10 @@
 
 import random { Rng }
 import tally { Tally }
+import ./support/timing { Stopwatch, never_pauses }
 
 const key_count = 100_000
 const calls_after_event = 200
-const most_runs = 4
 
 // A walk takes several nanoseconds for each bucket, and this allows less than half of one.
 const time_limit = 1us * key_count / 2500
@@ -30,8 +30,8 @@ fn Order.places(self, edit rng: Rng) -> List<Int> {
 
 type Event = halve | lower_all | restore | merge | drain | step_aside | slide_up
 
-// `slow` has the numbers of the calls that took too long. Keys from `unused` on are new.
-type Run { rng: Rng, tally: Tally<Int>, unused: Int = 0, calls: Int = 0, slow: Set<Int> = Set() }
+// Keys from `unused` on are new.
+type Run { rng: Rng, tally: Tally<Int>, watch: Stopwatch, unused: Int = 0 }
 
 fn Run.add_key(edit self, count: Int) {
   @tally.raise(@unused, count)
@@ -77,11 +77,12 @@ fn Run.go_through(edit self, event: Event) {
 
 fn Run.time(edit self, key: Int, count: Int) {
   amount = count - @tally.count(key)
-  start = Clock.monotonic()
-  reached = if amount > 0 { some(@tally.raise(key, amount)) } else { @tally.lower(key, -amount) }
-  if Clock.monotonic() - start > time_limit { @slow.add(@calls) }
+  var reached: Int? = none
+  @watch.time(() => {
+    reached = if amount > 0 { some(@tally.raise(key, amount)) } else { @tally.lower(key, -amount) }
+  })
+
   if reached != count { panic("a key reached the wrong count") }
-  @calls += 1
 }
 
 // Sends keys to the counts of others, or just past them, and back.
@@ -95,7 +96,7 @@ fn Run.make_far_calls(edit self) {
 }
 
 fn slow_calls(order: Order) -> Set<Int> {
-  var run = Run { rng: random.new(Int(order)), tally: Tally.new() }
+  var run = Run { rng: random.new(Int(order)), tally: Tally.new(), watch: Stopwatch(time_limit) }
 
   // This makes room, so that no timed call has to grow the tally.
   run.tally.raise_batch(List.filled_by(key_count + 1, key => (key, key + 1)))
@@ -110,20 +111,9 @@ fn slow_calls(order: Order) -> Set<Int> {
     run.make_far_calls()
   }
 
-  run.slow
-}
-
-// A busy machine holds up other calls in each run, but the tally's own slow calls stay the same.
-fn is_always_quick(order: Order) -> Bool {
-  var suspects = slow_calls(order)
-  for _ in 1..most_runs {
-    if not suspects.is_empty() { suspects = suspects.intersection(slow_calls(order)) }
-  }
-
-  Console.print("{order.name}: {suspects.size} calls were slow {suspects.keys().first_items(5)}")
-  suspects.is_empty()
+  run.watch.slow
 }
 
 fn main() -> u8 {
-  if Order.all.all(order => is_always_quick(order)) { 0 } else { 1 }
+  if Order.all.all(order => never_pauses(order.name, () => slow_calls(order))) { 0 } else { 1 }
 }

@@ -1,10 +1,10 @@
 // Times the halving of a million keys. A walk through the buckets or along a line for each key
 // would take hours.
 
-import tally { BadEntry, Tally }
+import tally { Tally }
+import ./support/timing { is_in_time }
 
 const million = 1_000_000
-const time_limit = 10s
 
 // Each key has a count of its own, and no two become tied.
 fn halve_odd_counts() -> Bool {
@@ -28,15 +28,8 @@ fn halve_to_nothing() -> Bool {
   tally.halve() == List.filled_by(million, key => key) and tally.is_empty()
 }
 
-fn is_in_time(name: Str, work: fn() -> Bool fails BadEntry) -> Bool {
-  start = Clock.monotonic()
-  if not work() { panic("{name} gave a wrong answer") }
-  taken = Clock.monotonic() - start
-  Console.print("{name}: took {taken}, and may take {time_limit}")
-  taken < time_limit
-}
-
 fn main() -> u8 {
-  passed = is_in_time("odd counts", halve_odd_counts) and is_in_time("to nothing", halve_to_nothing)
+  passed = is_in_time("odd counts", _ => halve_odd_counts())
+    and is_in_time("to nothing", _ => halve_to_nothing())
   if passed { 0 } else { 1 }
 }

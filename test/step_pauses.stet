@@ -3,25 +3,14 @@
 
 import random
 import tally { Tally }
-
-const most_runs = 4
-
-// `slow` has the numbers of the steps that took longer than the limit.
-type Stopwatch { limit: Duration, steps: Int = 0, slow: Set<Int> = Set() }
+import ./support/timing { Stopwatch, never_pauses }
 
 // It allows a nanosecond for each key, which is thousands of times what a step needs.
-fn Stopwatch.new(key_count: Int) -> Stopwatch { Stopwatch { limit: 1us * key_count / 1000 } }
-
-fn Stopwatch.time(edit self, step: fn()) {
-  start = Clock.monotonic()
-  step()
-  if Clock.monotonic() - start > @limit { @slow.add(@steps) }
-  @steps += 1
-}
+fn stopwatch_for(key_count: Int) -> Stopwatch { Stopwatch(1us * key_count / 1000) }
 
 fn replace_clients() -> Set<Int> {
   size = 1_000_000
-  var tally = Tally<Text>.new(), watch = Stopwatch.new(size)
+  var tally = Tally<Text>.new(), watch = stopwatch_for(size)
   for number in 0..size { tally.increment("client {number}") }
   for number in size..6 * size {
     (leaving, coming) = ("client {number - size}", "client {number}")
@@ -42,7 +31,7 @@ fn replace_clients() -> Set<Int> {
 fn rise_and_fall(seed: Int) -> Set<Int> {
   var rng = random.new(seed)
   most = (1 << 17) + if seed < 3 { seed - 1 } else { rng.below(1 << 17) }
-  var tally = Tally<Int>.new(), watch = Stopwatch.new(most)
+  var tally = Tally<Int>.new(), watch = stopwatch_for(most)
   var counted = List.filled_by(most, key => key), unused = most
   for key in counted { tally.increment(key) }
   var sizes = [0, 0, rng.below(most), rng.below(most), most, most]
@@ -75,18 +64,6 @@ fn rise_and_fall(seed: Int) -> Set<Int> {
 
   if tally.size() != counted.size { panic("the wrong keys are left") }
   watch.slow
-}
-
-// A busy machine holds up other steps in each run, but the tally's own pauses come at the same
-// ones.
-fn never_pauses(name: Str, slow_steps: fn() -> Set<Int>) -> Bool {
-  var suspects = slow_steps()
-  for _ in 1..most_runs {
-    if not suspects.is_empty() { suspects = suspects.intersection(slow_steps()) }
-  }
-
-  Console.print("{name}: {suspects.size} steps paused {suspects.keys().first_items(5)}")
-  suspects.is_empty()
 }
 
 fn main() -> u8 {
