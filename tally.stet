@@ -20,10 +20,6 @@ pub type Amount = Int where it >= 0
 // Why a raise was refused: the count would have passed 2^63 - 1.
 pub data TooHigh {}
 
-// Why a batch was refused. `position` is that of its first entry that can't be applied, from 0.
-pub data BadEntry { position: Size, reason: Reason }
-pub type Reason = negative | too_high
-
 // Counts keys. It holds only those whose count is above zero.
 pub type Tally<K: Key + Copy + Owned> {
   // A key's position here is its slot in `counts`, since both fill a gap with their last item.
@@ -144,67 +140,6 @@ pub fn Tally.lower(edit self, key: K, amount: Amount) -> ignorable Int? {
   }
 
   count
-}
-
-// Raises keys by amounts, as raising each in the list's order would. If any entry can't be applied,
-// it changes nothing. To restore a tally, give its standings to an empty one. It takes about as
-// long as sorting the entries, plus one walk through the buckets.
-pub fn Tally.raise_batch(edit self, entries: [(K, Int)]) fails BadEntry {
-  claim succeeds == (old self).can_apply(entries)
-  claim if succeeds { @is_raised_by(entries, old self) } else { identical(self, old self) }
-  claim if fails bad { (old self).is_first_bad(entries, bad) }
-  claim visits() <= 2 * (old self).bucket_count() + 10 * entries.size
-  claim before too_many_keys() { (old self).may_fill_up(entries.size) }
-
-  // Lower counts go first, so that each walk can start where the last one ended.
-  targets = @sorted_targets(entries)
-  var bucket = ground
-  for at, target in targets {
-    invariant @counts.ladder.is_open(bucket)
-    invariant @counts.ladder.count_of(bucket) == if at == 0 { 0 } else { targets[at - 1].count }
-    invariant @counts.bucket_room() <= max(old @counts.bucket_room(), @keys.size)
-    invariant @keys.size <= old @keys.size + at
-    invariant every key: K {
-      if is_reached(targets, at, last_raise(entries, key)) {
-        @count(key) == (old self).count(key) + total_for(entries, key)
-      } else {
-        @keeps(key, old self)
-      }
-    }
-
-    invariant every key: K {
-      every other: K {
-        if is_reached(targets, at, last_raise(entries, key))
-            and @count(other) == @count(key)
-            and last_raise(entries, other) < last_raise(entries, key) {
-          @arrival(other) < @arrival(key)
-        }
-      }
-    }
-
-    invariant visits() + 2 * @counts.ladder.number_above(@counts.ladder.count_of(bucket))
-      <= 2 * (old self).bucket_count() + 2 * entries.size + 8 * at
-
-    prove not is_reached(targets, at, target.position)
-    proof more_are_above(@counts.ladder, @counts.ladder.count_of(bucket), target.count)
-    below = @counts.ladder.at_or_below(target.count, bucket)
-    bucket = @place(entries[target.position].0, target.count, below)
-  }
-}
-
-// Adds another tally's counts, as a batch of its standings would. A refusal gives a position in
-// those standings.
-pub fn Tally.merge(edit self, other: Tally<K>) fails BadEntry {
-  claim succeeds == every key: K { (old self).count(key) + other.count(key) <= Int.max_value() }
-  claim before too_many_keys() { (old self).may_fill_up(other.size()) }
-  claim if succeeds { @has_merged(other, old self) } else { identical(self, old self) }
-  claim if succeeds {
-    visits() <= 2 * (old self).bucket_count() + 15 * other.size() + 6
-  }
-
-  entries = other.standings().list()
-  proof standings_as_a_batch(other, entries)
-  @raise_batch(entries)
 }
 
 // Drops a key and returns the count that it had, or none if it wasn't there.
@@ -670,69 +605,6 @@ pub spec fn Tally.are_standings(self, entries: [(K, Int)]) -> Bool {
 pub spec fn Tally.is_last_of_its_ties(self, key: K) -> Bool {
   every other: K {
     if other != key and @count(other) == @count(key) { @arrival(other) < @arrival(key) }
-  }
-}
-
-// The sum of a key's amounts in a batch.
-pub spec fn total_for<K: Exact>(entries: [(K, Int)], key: K) -> Int {
-  entries.sum(entry => if entry.0 == key { entry.1 } else { 0 })
-}
-
-// The position of the last entry that raises a key, or -1 if none does.
-pub spec fn last_raise<K: Exact>(entries: [(K, Int)], key: K) -> Int {
-  claim result == -1 or (entries.get(result) is some(entry) and entry.0 == key and entry.1 > 0)
-
-  last = entries.last() else return -1
-  at = entries.size - 1
-  if last.0 == key and last.1 > 0 { at } else { last_raise(entries[..at], key) }
-}
-
-// The entry can be applied, once those before it have been.
-pub spec fn Tally.can_apply_at(self, entries: [(K, Int)], at: Int) -> Bool {
-  (key, amount) = entries.get(at) else return false
-  amount >= 0 and @count(key) + total_for(entries[..at], key) + amount <= Int.max_value()
-}
-
-pub spec fn Tally.can_apply(self, entries: [(K, Int)]) -> Bool {
-  every at in 0..entries.size { @can_apply_at(entries, at) }
-}
-
-pub spec fn Tally.is_first_bad(self, entries: [(K, Int)], bad: BadEntry) -> Bool {
-  bad.position < entries.size
-    and (every at in 0..bad.position { @can_apply_at(entries, at) })
-    and not @can_apply_at(entries, bad.position)
-    and (bad.reason == :negative) == (entries[bad.position].1 < 0)
-}
-
-// Each count has risen by its key's amounts. Among ties, the keys that weren't raised keep their
-// places, and the rest follow in the order that they were last raised.
-pub spec fn Tally.is_raised_by(self, entries: [(K, Int)], before: Tally<K>) -> Bool {
-  every key: K {
-    @count(key) == before.count(key) + total_for(entries, key)
-      and (last_raise(entries, key) >= 0 or @keeps(key, before))
-      and every other: K {
-        if @count(other) == @count(key) and last_raise(entries, other) < last_raise(entries, key) {
-          @arrival(other) < @arrival(key)
-        }
-      }
-  }
-}
-
-// Each count has risen by the one in `merged`. Among ties, the keys that aren't in `merged` keep
-// their places, and the rest follow in the order of its standings.
-pub spec fn Tally.has_merged(self, merged: Tally<K>, before: Tally<K>) -> Bool {
-  every key: K {
-    @count(key) == before.count(key) + merged.count(key)
-      and if merged.count(key) == 0 {
-        @keeps(key, before)
-      } else {
-        every other: K {
-          if @count(other) == @count(key)
-              and (merged.count(other) == 0 or merged.stands_before(other, key)) {
-            @arrival(other) < @arrival(key)
-          }
-        }
-      }
   }
 }
 

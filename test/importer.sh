@@ -3,8 +3,7 @@
 # release checks generic code afresh, so it can fail while every proof here passes.
 set -eu
 
-# Prints README.md's first or second example.
-example() { awk -v n="$1" '/^```/ { fences++; next } fences == 2 * n - 1' "$package/README.md"; }
+. test/support/readme.sh
 
 package=$PWD
 work=$(mktemp -d)
