@@ -92,9 +92,10 @@ pub fn Tally.decrement(edit self, key: K) -> ignorable Int? {
   claim @count(key) == 0 or @is_last_of_its_ties(key)
   claim visits() <= 10
 
-  count = @counts.step_down(Slot(try @keys.position(key)))
-  if count == 0 { @keys.swap_remove(key) }
-  count
+  slot = Slot(try @keys.position(key))
+  if @counts.count(slot) > 1 { return @counts.step_down(slot) }
+  @take_out(key, slot)
+  0
 }
 
 // Raises a key's count as that many steps up would, and returns the new count. It walks to a
@@ -134,8 +135,7 @@ pub fn Tally.lower(edit self, key: K, amount: Amount) -> ignorable Int? {
   bucket = @counts.queues.queue_of(slot)
   count = max(@counts.ladder.count(bucket) - amount, 0)
   if count == 0 {
-    @counts.swap_remove(slot)
-    @keys.swap_remove(key)
+    @take_out(key, slot)
   } else if amount > 0 {
     @counts.jump(slot, count, @counts.ladder.seek(count, bucket))
   }
@@ -152,8 +152,7 @@ pub fn Tally.remove(edit self, key: K) -> ignorable Int? {
 
   slot = Slot(try @keys.position(key))
   count = @counts.count(slot)
-  @counts.swap_remove(slot)
-  @keys.swap_remove(key)
+  @take_out(key, slot)
   count
 }
 
@@ -328,12 +327,23 @@ fn Tally.remove_up_to(edit self, limit: Amount) -> List<K> {
       other == key or @count(other) == 0 or (old self).ranks_before(key, other)
     }
 
-    @counts.swap_remove(slot)
-    @keys.swap_remove(key)
+    @take_out(key, slot)
     ran_out.push(key)
   }
 
   ran_out
+}
+
+// Every key leaves by this call. `keys` and `counts` each fill the gap with their last item, so
+// they stay in step.
+inline fn Tally.take_out(edit self, key: K, slot: Slot) {
+  proved require @keys.position(key) == Int(slot)
+  claim @count(key) == 0 and @keys.size == old @keys.size - 1
+  claim every other: K { other == key or @keeps(other, old self) }
+  claim @counts.bucket_room() == old @counts.bucket_room()
+
+  @counts.swap_remove(slot)
+  @keys.swap_remove(key)
 }
 
 // Returns a key's bucket, which is the ground if it isn't in the tally.

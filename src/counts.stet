@@ -57,25 +57,19 @@ pub inline fn Counts.step_up(edit self, slot: Slot) -> Int {
   count
 }
 
-// Takes one from a slot's count, and returns the new count. If that's zero, it removes the slot.
+// Takes one from a slot's count, which has to be above one, and returns the new count.
 pub inline fn Counts.step_down(edit self, slot: Slot) -> Int {
-  proved require @is_valid() and slot < @size()
-  claim @is_valid() and result == (old self).count_of(slot) - 1
-  claim if result == 0 {
-    @has_removed(slot, old self)
-  } else {
-    @size() == old @size()
-      and @is_last_at(slot, result)
-      and every other in 0..@size() { other == slot or @keeps(other, old self, other) }
-  }
-
+  proved require @is_valid() and slot < @size() and @count_of(slot) > 1
+  claim @is_valid() and @size() == old @size()
+  claim result == (old self).count_of(slot) - 1 and @is_last_at(slot, result)
+  claim every other in 0..@size() { other == slot or @keeps(other, old self, other) }
   claim @bucket_room() <= max(old @bucket_room(), @size())
   claim before too_many_keys() { (old @ladder).is_full() }
 
   bucket = @queues.queue_of(slot)
   count = @ladder.count(bucket) - 1
   lower = @ladder.lower(bucket)
-  if count == 0 { @swap_remove(slot) } else { @slide(slot, count, lower, lower) }
+  @slide(slot, count, lower, lower)
   count
 }
 
