@@ -114,7 +114,9 @@ pub fn Tally.raise(edit self, key: K, amount: Amount) -> ignorable Int fails Too
 
   bucket = @bucket_of(key)
   count = @counts.ladder.count(bucket).checked_add(amount) else fail TooHigh {}
-  if amount > 0 { @place(key, count, @counts.ladder.seek(count, bucket)) }
+  if amount > 0 {
+    @place(key, count, @counts.ladder.walk_or_search(count, bucket))
+  }
 
   count
 }
@@ -137,7 +139,7 @@ pub fn Tally.lower(edit self, key: K, amount: Amount) -> ignorable Int? {
   if count == 0 {
     @take_out(key, slot)
   } else if amount > 0 {
-    @counts.jump(slot, count, @counts.ladder.seek(count, bucket))
+    @counts.jump(slot, count, @counts.ladder.walk_or_search(count, bucket))
   }
 
   count
@@ -248,7 +250,7 @@ pub fn Tally.keys_at(self, count: Int) -> Keys<K> {
   claim visits() <= 2 * @buckets_to_extreme(count) + 10
   claim searches() <= Int(@buckets_to_extreme(count) > 32)
 
-  @keys_in(@counts.ladder.find(count))
+  @keys_in(@counts.ladder.find_exact(count))
 }
 
 // Returns the number of keys with a given count. It finds their bucket as `keys_at` does, but
@@ -258,7 +260,7 @@ pub fn Tally.size_at(self, count: Int) -> Size {
   claim visits() <= 2 * @buckets_to_extreme(count) + 10
   claim searches() <= Int(@buckets_to_extreme(count) > 32)
 
-  bucket = @counts.ladder.find(count)
+  bucket = @counts.ladder.find_exact(count)
   proof size_is_true(self, bucket)
   @counts.queues.size(bucket)
 }

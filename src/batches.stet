@@ -48,7 +48,7 @@ pub fn Tally.raise_batch(edit self, entries: [(K, Int)]) fails BadEntry {
 
     prove not is_reached(targets, at, target.position)
     proof more_are_above(@counts.ladder, @counts.ladder.count_of(bucket), target.count)
-    below = @counts.ladder.at_or_below(target.count, bucket)
+    below = @counts.ladder.walk_to(target.count, bucket)
     bucket = @place(entries[target.position].0, target.count, below)
   }
 }

@@ -53,7 +53,7 @@ pub inline fn Counts.step_up(edit self, slot: Slot) -> Int {
 
   bucket = @queues.queue_of(slot)
   count = @ladder.count(bucket).checked_add(1) else count_too_high()
-  @slide(slot, count, @ladder.higher(bucket), bucket)
+  @slide(slot, count, @ladder.next_higher(bucket), bucket)
   count
 }
 
@@ -68,7 +68,7 @@ pub inline fn Counts.step_down(edit self, slot: Slot) -> Int {
 
   bucket = @queues.queue_of(slot)
   count = @ladder.count(bucket) - 1
-  lower = @ladder.lower(bucket)
+  lower = @ladder.next_lower(bucket)
   @slide(slot, count, lower, lower)
   count
 }
@@ -194,8 +194,8 @@ pub fn Counts.halve(edit self) {
     invariant visits() <= 5 * (old self).number_below(@reach(bucket))
     decreases (1 << 63) - @reach(bucket)
 
-    higher = @ladder.higher(bucket)
-    proof has_a_slot(self, @ladder.lower(bucket))
+    higher = @ladder.next_higher(bucket)
+    proof has_a_slot(self, @ladder.next_lower(bucket))
     proof has_a_slot(self, higher)
     proof passes_slots(self, old self, bucket, @reach(higher))
     half = @ladder.count(bucket) / 2
@@ -215,10 +215,10 @@ pub fn Counts.halve(edit self) {
 inline fn Counts.slide(edit self, slot: Slot, count: Int, neighbor: BucketId, below: BucketId) {
   proved require @is_valid() and slot < @size() and count > 0
   proved require if count == @count_of(slot) + 1 {
-    below == @queues.queue_of(slot) and neighbor == @ladder.higher(below)
+    below == @queues.queue_of(slot) and neighbor == @ladder.next_higher(below)
   } else {
     count == @count_of(slot) - 1
-      and neighbor == @ladder.lower(@queues.queue_of(slot))
+      and neighbor == @ladder.next_lower(@queues.queue_of(slot))
       and below == neighbor
   }
 
@@ -246,7 +246,7 @@ inline fn Counts.split_off(
   below: BucketId,
 ) -> ignorable BucketId {
   proved require @is_valid() and slot < @size() and @ladder.is_open(below)
-  proved require @ladder.fits_between(below, count, @ladder.higher(below))
+  proved require @ladder.fits_between(below, count, @ladder.next_higher(below))
   proved require any other in 0..@size() {
     other != slot and @queues.home(other) == @queues.home(slot)
   }
@@ -283,7 +283,7 @@ inline fn Counts.transfer(edit self, slot: Slot, to: BucketId) {
 fn Counts.transfer_all(edit self, from: BucketId, to: BucketId) {
   proved require @is_valid() and @ladder.is_open(from) and @ladder.is_open(to)
   proved require from != ground and to != ground and from != to
-  proved require @ladder.higher(from) == to
+  proved require @ladder.next_higher(from) == to
   claim @is_valid() and @size() == old @size() and @bucket_room() == old @bucket_room()
   claim @ladder.is_open(to) and @ladder.count_of(to) == (old @ladder).count_of(to)
   claim every slot in 0..@size() {
@@ -307,7 +307,8 @@ fn Counts.transfer_all(edit self, from: BucketId, to: BucketId) {
 
 fn Counts.open_above(edit self, lower: BucketId, count: Int) -> BucketId {
   proved require @ladder.is_valid() and @ladder.is_open(lower)
-  proved require @ladder.fits_between(lower, count, @ladder.higher(lower)) and @queues.is_valid()
+  proved require @ladder.fits_between(lower, count, @ladder.next_higher(lower))
+    and @queues.is_valid()
 
   bucket = @ladder.open_above(lower, count)
   if bucket == @queues.queue_count() { @queues.add_queue() }

@@ -59,6 +59,8 @@ pub fn Index.grow(edit self) {
 pub fn Index.search(self, rungs: [Rung], count: Int) -> BucketId {
   proved require @covers(rungs)
   claim result < @capacity()
+
+  // It reads a count at each of up to 128 levels of the tree, and at most 32 in one section.
   claim height.calls.size <= 160
 
   var section = bottom, node = @tree.root()
@@ -86,6 +88,8 @@ pub fn Index.search(self, rungs: [Rung], count: Int) -> BucketId {
 pub inline fn Index.add(edit self, rungs: [Rung], bucket: BucketId, lower: BucketId) {
   proved require @covers(rungs) and bucket < @capacity() and lower < @capacity()
   claim @capacity() == old @capacity()
+
+  // A split passes each of a section's buckets once, which is 33 here. The limit is `remove`'s.
   claim above.calls.size <= 46 and Tree.add.calls.size <= 1
 
   section = @section_of[lower]
@@ -97,6 +101,9 @@ pub inline fn Index.add(edit self, rungs: [Rung], bucket: BucketId, lower: Bucke
 pub inline fn Index.remove(edit self, rungs: [Rung], bucket: BucketId, higher: BucketId) {
   proved require @covers(rungs) and bucket < @capacity() and higher < @capacity()
   claim @capacity() == old @capacity()
+
+  // At worst, a section hands its last 7 buckets to a full one, which then splits its 32 + 7. Each
+  // of those passes its buckets once, which makes 46.
   claim above.calls.size <= 46 and Tree.add.calls.size <= 1
 
   section = @section_of[bucket]

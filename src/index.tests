@@ -18,7 +18,7 @@ fn expect_true_sections(ladder: Ladder) {
     used.push(id)
     for _ in 0..section.size {
       expect index.section_of[bucket] == id
-      bucket = ladder.higher(bucket)
+      bucket = ladder.next_higher(bucket)
     }
   }
 

@@ -101,7 +101,7 @@ pub Buckets<K> is Iterator {
     claim visits() <= 4
 
     Counts { ladder, queues } = @tally.counts
-    bucket = if @is_ascending { ladder.higher(@latest) } else { ladder.lower(@latest) }
+    bucket = if @is_ascending { ladder.next_higher(@latest) } else { ladder.next_lower(@latest) }
     if bucket == ground { return none }
     proof count_is_in_use(@tally, bucket)
     proof size_is_true(@tally, bucket)
@@ -140,7 +140,7 @@ pub Standings<K> is Iterator {
     @slot = queues.next(slot)
 
     // Below the lowest bucket is the ground, which has no first slot.
-    if @slot == no_slot { @slot = queues.first(ladder.lower(bucket)) }
+    if @slot == no_slot { @slot = queues.first(ladder.next_lower(bucket)) }
     (@tally.keys.key_at(slot), ladder.count(bucket))
   }
 }

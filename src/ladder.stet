@@ -48,14 +48,14 @@ pub fn Ladder.count(self, bucket: BucketId) -> Int {
 }
 
 // Returns the next bucket up. After the highest comes the ground, and after that the lowest.
-pub fn Ladder.higher(self, bucket: BucketId) -> BucketId {
+pub fn Ladder.next_higher(self, bucket: BucketId) -> BucketId {
   proved require bucket < @capacity()
 
   @rungs[bucket].higher
 }
 
 // Returns the next bucket down. After the lowest comes the ground, and after that the highest.
-pub fn Ladder.lower(self, bucket: BucketId) -> BucketId {
+pub fn Ladder.next_lower(self, bucket: BucketId) -> BucketId {
   proved require bucket < @capacity()
 
   @rungs[bucket].lower
@@ -66,9 +66,9 @@ pub fn Ladder.lowest(self) -> BucketId { @rungs[ground].higher }
 
 pub fn Ladder.highest(self) -> BucketId { @rungs[ground].lower }
 
-// Returns the bucket for a count, or the ground if there's none. It seeks from the end whose count
-// is nearer.
-pub fn Ladder.find(self, count: Int) -> BucketId {
+// Returns the bucket with exactly this count, or the ground if there's none. It starts from the end
+// whose count is nearer.
+pub fn Ladder.find_exact(self, count: Int) -> BucketId {
   proved require @is_valid()
   claim @is_open(result) and (result == ground or @count_of(result) == count)
   claim every bucket in 0..@capacity() {
@@ -81,13 +81,13 @@ pub fn Ladder.find(self, count: Int) -> BucketId {
   (lowest, highest) = (@lowest(), @highest())
   (low, high) = (@count(lowest), @count(highest))
   if not low <= count <= high { return ground }
-  bucket = @seek(count, if count - low <= high - count { lowest } else { highest })
+  bucket = @walk_or_search(count, if count - low <= high - count { lowest } else { highest })
   if @count(bucket) == count { bucket } else { ground }
 }
 
 // Returns the highest bucket whose count is no more than this one, which may be the ground. It
 // walks there from `start`.
-pub fn Ladder.at_or_below(self, count: Int, start: BucketId) -> BucketId {
+pub fn Ladder.walk_to(self, count: Int, start: BucketId) -> BucketId {
   proved require @is_valid() and @is_open(start) and count >= 0
   claim @is_at_or_below(result, count)
   claim visits() <= 2 * @number_between(@count_of(start), count) + 3
@@ -100,14 +100,14 @@ pub fn Ladder.at_or_below(self, count: Int, start: BucketId) -> BucketId {
     // Each bucket that it has left was too high, so the first that isn't is the answer.
     invariant bucket == start
       or (count < @count_of(start)
-        and @higher(bucket) != ground
-        and count < @count_of(@higher(bucket)))
+        and @next_higher(bucket) != ground
+        and count < @count_of(@next_higher(bucket)))
     invariant visits()
       <= 2 * (@number_above(max(@count_of(bucket), min(count, @count_of(start)))) - above_start)
     decreases @count_of(bucket)
 
-    proof more_are_above(self, max(@count_of(@lower(bucket)), count), @count_of(bucket))
-    bucket = @lower(bucket)
+    proof more_are_above(self, max(@count_of(@next_lower(bucket)), count), @count_of(bucket))
+    bucket = @next_lower(bucket)
   }
 
   // If it had to walk down, it's there. Otherwise the count is at the start or above it.
@@ -117,7 +117,7 @@ pub fn Ladder.at_or_below(self, count: Int, start: BucketId) -> BucketId {
     invariant visits() <= 2 * (above_start - @number_above(@count_of(bucket))) + 1
     decreases count - @count_of(bucket)
 
-    higher = @higher(bucket)
+    higher = @next_higher(bucket)
     proof more_are_above(self, @count_of(bucket), count)
     if higher == ground or @count(higher) > count { return bucket }
     proof more_are_above(self, @count_of(bucket), @count_of(higher))
@@ -125,8 +125,8 @@ pub fn Ladder.at_or_below(self, count: Int, start: BucketId) -> BucketId {
   }
 }
 
-// Returns the same bucket as `at_or_below`, but only walks if it's near `start`.
-pub fn Ladder.seek(self, count: Int, start: BucketId) -> BucketId {
+// Returns the same bucket as `walk_to`, but searches the index if it isn't near `start`.
+pub fn Ladder.walk_or_search(self, count: Int, start: BucketId) -> BucketId {
   proved require @is_valid() and @is_open(start) and count >= 0
   claim @is_at_or_below(result, count)
   claim visits() <= 2 * @number_between(@count_of(start), count) + 4
@@ -140,8 +140,8 @@ pub fn Ladder.seek(self, count: Int, start: BucketId) -> BucketId {
       invariant passed <= @number_above(@count_of(bucket)) - above_start
       invariant visits() <= 2 * passed + 1
 
-      proof more_are_above(self, max(@count_of(@lower(bucket)), count), @count_of(bucket))
-      bucket = @lower(bucket)
+      proof more_are_above(self, max(@count_of(@next_lower(bucket)), count), @count_of(bucket))
+      bucket = @next_lower(bucket)
       if @count(bucket) <= count { return bucket }
     }
 
@@ -152,7 +152,7 @@ pub fn Ladder.seek(self, count: Int, start: BucketId) -> BucketId {
       invariant passed <= above_start - @number_above(@count_of(bucket))
       invariant visits() <= 2 * passed + 1
 
-      higher = @higher(bucket)
+      higher = @next_higher(bucket)
       proof more_are_above(self, @count_of(bucket), count)
       if higher == ground or @count(higher) > count { return bucket }
       proof more_are_above(self, @count_of(bucket), @count_of(higher))
@@ -162,12 +162,12 @@ pub fn Ladder.seek(self, count: Int, start: BucketId) -> BucketId {
     proof more_are_above(self, @count_of(bucket), count)
   }
 
-  @look_up(count) else @at_or_below(count, bucket)
+  @search_for(count) else @walk_to(count, bucket)
 }
 
 // Asks the index for the highest bucket whose count is no more than this one. The index isn't
 // proved right, so its answer is checked. A fault there could only cost time.
-fn Ladder.look_up(self, count: Int) -> BucketId? {
+fn Ladder.search_for(self, count: Int) -> BucketId? {
   proved require @is_valid() and count >= 0
   claim if result is some(bucket) { @is_at_or_below(bucket, count) }
 
@@ -182,7 +182,9 @@ fn Ladder.look_up(self, count: Int) -> BucketId? {
 // Opens a bucket just above another, for a count that fits there. It reuses a closed bucket's
 // number if there is one, and otherwise takes the next new number.
 pub fn Ladder.open_above(edit self, lower: BucketId, count: Int) -> BucketId {
-  proved require @is_valid() and @is_open(lower) and @fits_between(lower, count, @higher(lower))
+  proved require @is_valid()
+    and @is_open(lower)
+    and @fits_between(lower, count, @next_higher(lower))
   claim @is_valid() and @is_open(result) and @count_of(result) == count
   claim not (old self).is_open(result) and @keeps_all_but(old self, result)
   claim @capacity() == max(old @capacity(), result + 1) and result <= old @capacity()
@@ -226,7 +228,7 @@ pub fn Ladder.close(edit self, bucket: BucketId) {
 // Gives a bucket another count, which has to be between its neighbors' too.
 pub fn Ladder.relabel(edit self, bucket: BucketId, count: Int) {
   proved require @is_valid() and @is_open(bucket) and bucket != ground
-  proved require @fits_between(@lower(bucket), count, @higher(bucket))
+  proved require @fits_between(@next_lower(bucket), count, @next_higher(bucket))
   claim @is_valid() and @is_open(bucket) and @count_of(bucket) == count
   claim @keeps_all_but(old self, bucket) and @capacity() == old @capacity()
 
@@ -237,11 +239,11 @@ pub fn Ladder.relabel(edit self, bucket: BucketId, count: Int) {
 // which may be this one.
 pub fn Ladder.move(edit self, bucket: BucketId, count: Int, below: BucketId) {
   proved require @is_valid() and @is_open(bucket) and bucket != ground
-  proved require @is_open(below) and @fits_between(below, count, @higher(below))
+  proved require @is_open(below) and @fits_between(below, count, @next_higher(below))
   claim @is_valid() and @is_open(bucket) and @count_of(bucket) == count
   claim @keeps_all_but(old self, bucket) and @capacity() == old @capacity()
 
-  lower = if below == bucket { @lower(bucket) } else { below }
+  lower = if below == bucket { @next_lower(bucket) } else { below }
   if lower == @rungs[bucket].lower { return @relabel(bucket, count) }
   @close(bucket)
   _ = @open_above(lower, count)  // It takes the number that was closed last.

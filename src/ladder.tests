@@ -2,11 +2,14 @@ import random
 
 // Returns the counts from the lowest up, and checks that the links down give the same.
 fn Ladder.counts(self) -> List<Int> {
-  var upward = List<Int>(), downward = List<Int>(), up = @higher(ground), down = @lower(ground)
+  var upward = List<Int>()
+  var downward = List<Int>()
+  var up = @next_higher(ground)
+  var down = @next_lower(ground)
   while up != ground {
     upward.push(@count(up))
     downward.push(@count(down))
-    (up, down) = (@higher(up), @lower(down))
+    (up, down) = (@next_higher(up), @next_lower(down))
   }
 
   expect down == ground and downward.reversed() == upward
@@ -32,7 +35,7 @@ test "a closed bucket leaves the ring, and its number is used again" {
   rest = [1, 2, 3].filter(count => count != ladder.count(closed))
   ladder.close(closed)
   expect ladder.counts() == rest
-  expect ladder.open_above(ladder.lower(ground), 7) == closed
+  expect ladder.open_above(ladder.next_lower(ground), 7) == closed
   expect ladder.counts() == rest + [7]
 }
 
@@ -53,7 +56,7 @@ test "the largest count fits, however far the ground has risen" {
     expect ladder.counts() == [Int.max_value() - amount]
     ladder.relabel(top, Int.max_value())
     bottom = ladder.open_above(ground, 1)
-    expect ladder.counts() == [1, Int.max_value()] and ladder.find(Int.max_value()) == top
+    expect ladder.counts() == [1, Int.max_value()] and ladder.find_exact(Int.max_value()) == top
     ladder.close(bottom)
   }
 }
@@ -63,8 +66,8 @@ test "a bucket moves to any gap, and keeps its number" {
   buckets = [6, 4, 2].map(count => ladder.open_above(ground, count))
   (moved, count, start) = (buckets[each(0..3)], each(1, 3, 5, 7), BucketId(each(0..4)))
   rest = [2, 4, 6].filter(other => other != ladder.count(moved))
-  below = ladder.at_or_below(count, start)
-  expect ladder.count(below) == count - 1 and ladder.at_or_below(count - 1, start) == below
+  below = ladder.walk_to(count, start)
+  expect ladder.count(below) == count - 1 and ladder.walk_to(count - 1, start) == below
   ladder.move(moved, count, below)
   expect ladder.count(moved) == count and ladder.counts() == (rest + [count]).sorted()
 }
@@ -76,9 +79,9 @@ test "the index finds every count that a walk does" (seed: u32) {
   for size in [300, rng.below(40), 200] {
     for _ in 0..600 {
       count = 1 + rng.below(1000)
-      below = ladder.at_or_below(count, ground)
+      below = ladder.walk_to(count, ground)
       start = open.get(rng.below(open.size + 1)) else ground
-      expect ladder.look_up(count) == below and ladder.seek(count, start) == below
+      expect ladder.search_for(count) == below and ladder.walk_or_search(count, start) == below
       if open.size > size {
         ladder.close(open.swap_remove(rng.below(open.size)))
       } else if ladder.count(below) < count {

@@ -9,8 +9,8 @@ import ./queues { Queues }
 // make them.
 pub spec fn visits() -> Int {
   Ladder.count.calls.size
-    + Ladder.higher.calls.size
-    + Ladder.lower.calls.size
+    + Ladder.next_higher.calls.size
+    + Ladder.next_lower.calls.size
     + Queues.first.calls.size
     + Queues.size.calls.size
     + Queues.queue_of.calls.size
