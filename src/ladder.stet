@@ -34,6 +34,9 @@ pub type Ladder {
   closed: ProofOnly<List<BucketId>> = proof_only([]),
 } where rungs.size > 0
 
+// Where a walk stopped, and whether that's the bucket that it was looking for.
+data WalkEnd { bucket: BucketId, has_arrived: Bool }
+
 pub fn Ladder.new() -> Ladder {
   claim result.is_valid() and result.capacity() == 1
 
@@ -92,37 +95,7 @@ pub fn Ladder.walk_to(self, count: Int, start: BucketId) -> BucketId {
   claim @is_at_or_below(result, count)
   claim visits() <= 2 * @number_between(@count_of(start), count) + 3
 
-  spec above_start = @number_above(@count_of(start))
-  var bucket = start
-  while @count(bucket) > count {
-    invariant @is_open(bucket) and @count_of(bucket) <= @count_of(start)
-
-    // Each bucket that it has left was too high, so the first that isn't is the answer.
-    invariant bucket == start
-      or (count < @count_of(start)
-        and @next_higher(bucket) != ground
-        and count < @count_of(@next_higher(bucket)))
-    invariant visits()
-      <= 2 * (@number_above(max(@count_of(bucket), min(count, @count_of(start)))) - above_start)
-    decreases @count_of(bucket)
-
-    proof more_are_above(self, max(@count_of(@next_lower(bucket)), count), @count_of(bucket))
-    bucket = @next_lower(bucket)
-  }
-
-  // If it had to walk down, it's there. Otherwise the count is at the start or above it.
-  if bucket != start { return bucket }
-  loop {
-    invariant @is_open(bucket) and @count_of(bucket) <= count
-    invariant visits() <= 2 * (above_start - @number_above(@count_of(bucket))) + 1
-    decreases count - @count_of(bucket)
-
-    higher = @next_higher(bucket)
-    proof more_are_above(self, @count_of(bucket), count)
-    if higher == ground or @count(higher) > count { return bucket }
-    proof more_are_above(self, @count_of(bucket), @count_of(higher))
-    bucket = higher
-  }
+  @walk(count, start, limit: none).bucket
 }
 
 // Returns the same bucket as `walk_to`, but searches the index if it isn't near `start`.
@@ -132,37 +105,61 @@ pub fn Ladder.walk_or_search(self, count: Int, start: BucketId) -> BucketId {
   claim visits() <= 2 * @number_between(@count_of(start), count) + 4
   claim searches() <= Int(@number_between(@count_of(start), count) > longest_walk)
 
-  spec above_start = @number_above(@count_of(start))
-  var bucket = start
-  if @count(start) > count {
-    for passed in 0..longest_walk {
-      invariant @is_open(bucket) and count < @count_of(bucket) <= @count_of(start)
-      invariant passed <= @number_above(@count_of(bucket)) - above_start
-      invariant visits() <= 2 * passed + 1
+  WalkEnd { bucket, has_arrived } = @walk(count, start, limit: longest_walk)
+  if has_arrived { return bucket }
+  @search_for(count) else @walk_to(count, bucket)
+}
 
-      proof more_are_above(self, max(@count_of(@next_lower(bucket)), count), @count_of(bucket))
-      bucket = @next_lower(bucket)
-      if @count(bucket) <= count { return bucket }
-    }
+// Walks toward the highest bucket whose count is no more than this one, but stops short if that
+// would pass more buckets than the limit. It's inline so that a walk with no limit doesn't count.
+inline fn Ladder.walk(self, count: Int, start: BucketId, limit: Size?) -> WalkEnd {
+  proved require @is_valid() and @is_open(start) and count >= 0
 
-    proof more_are_above(self, count, @count_of(bucket))
+  spec distance = @number_between(@count_of(start), count)
+  claim if result.has_arrived {
+    @is_at_or_below(result.bucket, count) and visits() <= 2 * distance + 3
   } else {
-    for passed in 0..=longest_walk {
-      invariant @is_open(bucket) and @count_of(start) <= @count_of(bucket) <= count
-      invariant passed <= above_start - @number_above(@count_of(bucket))
-      invariant visits() <= 2 * passed + 1
-
-      higher = @next_higher(bucket)
-      proof more_are_above(self, @count_of(bucket), count)
-      if higher == ground or @count(higher) > count { return bucket }
-      proof more_are_above(self, @count_of(bucket), @count_of(higher))
-      bucket = higher
-    }
-
-    proof more_are_above(self, @count_of(bucket), count)
+    limit is some(most)
+      and distance > most
+      and @is_open(result.bucket)
+      and visits() <= 2 * (distance - @number_between(@count_of(result.bucket), count)) + 1
   }
 
-  @search_for(count) else @walk_to(count, bucket)
+  spec above_start = @number_above(@count_of(start))
+  var bucket = start, passed = 0
+  if @count(start) > count {
+    loop {
+      invariant @is_open(bucket) and count < @count_of(bucket) <= @count_of(start)
+      invariant 0 <= passed <= @number_above(@count_of(bucket)) - above_start
+      invariant visits() <= 2 * passed + 1
+      decreases @count_of(bucket)
+
+      proof more_are_above(self, count, @count_of(bucket))
+      if passed == limit { return WalkEnd { bucket, has_arrived: false } }
+      proof more_are_above(self, max(@count_of(@next_lower(bucket)), count), @count_of(bucket))
+      bucket = @next_lower(bucket)
+      if @count(bucket) <= count { return WalkEnd { bucket, has_arrived: true } }
+      passed += 1
+    }
+  }
+
+  // Going up, it only knows that it has arrived once it has looked at the bucket beyond. So this
+  // loop tests the limit after its look, and takes one more turn to pass as many buckets.
+  loop {
+    invariant @is_open(bucket) and @count_of(start) <= @count_of(bucket) <= count
+    invariant 0 <= passed <= above_start - @number_above(@count_of(bucket))
+    invariant visits() <= 2 * passed + 1
+    decreases count - @count_of(bucket)
+
+    higher = @next_higher(bucket)
+    proof more_are_above(self, @count_of(bucket), count)
+    if higher == ground or @count(higher) > count { return WalkEnd { bucket, has_arrived: true } }
+    proof more_are_above(self, @count_of(bucket), @count_of(higher))
+    proof more_are_above(self, @count_of(higher), count)
+    bucket = higher
+    if passed == limit { return WalkEnd { bucket, has_arrived: false } }
+    passed += 1
+  }
 }
 
 // Asks the index for the highest bucket whose count is no more than this one. The index isn't
