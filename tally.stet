@@ -356,7 +356,9 @@ fn Tally.bucket_of(self, key: K) -> BucketId {
   @counts.queues.queue_of(Slot(position))
 }
 
-// Puts a key last among those at a count, and returns their bucket.
+// Puts a key last among those at a count, and returns their bucket. `below` is the highest bucket
+// whose count is no more than that, which may be the ground. The caller finds it, because a single
+// raise may search for it, while a batch walks on from its last key.
 fn Tally.place(edit self, key: K, count: Int, below: BucketId) -> ignorable BucketId {
   proved require count > 0 and @counts.ladder.is_at_or_below(below, count)
   claim @count(key) == count and @is_last_of_its_ties(key)

@@ -1,5 +1,8 @@
 // A count for each slot. Each bucket on the ladder has the queue of the same number, which holds
-// the slots with that count. A slot whose count reaches zero is removed.
+// the slots with that count. No slot is ever at zero.
+//
+// A slot is added or moved in two shapes. `push` and `slide` are for steps, whose bucket is always
+// next door. `push_at` and `jump` are for any count, and have to be told where it goes.
 
 must only panic explicitly
 
@@ -27,6 +30,9 @@ pub fn Counts.count(self, slot: Slot) -> Int {
 }
 
 // Adds a slot with the next number, and a count of one.
+//
+// It's a near copy of `push_at` for speed. Calling that would read the count twice, and add 2 to 4%
+// to the instructions of a load whose keys come and go.
 pub inline fn Counts.push(edit self) {
   proved require @is_valid() and @size() < no_slot
   claim @is_valid() and @size() == old @size() + 1
@@ -73,7 +79,9 @@ pub inline fn Counts.step_down(edit self, slot: Slot) -> Int {
   count
 }
 
-// Adds a slot with the next number and any count, and returns its bucket.
+// Adds a slot with the next number and any count, and returns its bucket. `below` is the highest
+// bucket whose count is no more than that, which may be the ground. The slot joins it if the counts
+// are equal, and otherwise gets a new bucket just above it.
 pub fn Counts.push_at(edit self, count: Int, below: BucketId) -> ignorable BucketId {
   proved require @is_valid() and @size() < no_slot and count > 0
   proved require @ladder.is_at_or_below(below, count)
@@ -95,7 +103,10 @@ pub fn Counts.push_at(edit self, count: Int, below: BucketId) -> ignorable Bucke
   bucket
 }
 
-// Gives a slot any count above zero, and returns its new bucket.
+// Gives a slot any count above zero, and returns its new bucket. `below` is the highest bucket
+// whose count is no more than that, which may be the ground or the slot's own. The slot joins it if
+// the counts are equal, and otherwise goes just above it, taking its own bucket along if it's
+// alone.
 pub fn Counts.jump(edit self, slot: Slot, count: Int, below: BucketId) -> ignorable BucketId {
   proved require @is_valid() and slot < @size() and count > 0
   proved require @ladder.is_at_or_below(below, count)
@@ -212,6 +223,10 @@ pub fn Counts.halve(edit self) {
 
 // Gives a slot a count that's next to its own. `neighbor` is the next bucket in that direction, and
 // `below` is the lower of that one and the slot's.
+//
+// It makes the same choice as `jump`, and is kept apart for speed. A step never passes a bucket, so
+// a lone slot's is only relabeled, where `jump` has to ask whether it must move. Stepping by `jump`
+// takes 4 to 9% more instructions, or 1 to 4% if that's inline too.
 inline fn Counts.slide(edit self, slot: Slot, count: Int, neighbor: BucketId, below: BucketId) {
   proved require @is_valid() and slot < @size() and count > 0
   proved require if count == @count_of(slot) + 1 {
