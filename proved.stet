@@ -76,8 +76,8 @@ pub fn step_up_and_down(edit tally: Tally<Text>, key: Text) {
   tally.decrement(key)
 }
 
-// Lowering never drops a key silently, and never reports one that's still counted.
-pub fn lower(edit tally: Tally<Text>, amount: Amount) -> List<Text> {
+// Lowering all counts never drops a key silently, and never reports one that's still counted.
+pub fn lower_every_count(edit tally: Tally<Text>, amount: Amount) -> List<Text> {
   claim every key: Text {
     ((old tally).count(key) > 0) == (tally.count(key) > 0 or result.has(key))
   }
@@ -89,7 +89,7 @@ pub fn lower(edit tally: Tally<Text>, amount: Amount) -> List<Text> {
 
 // Halving never drops a key silently, reports one that's still counted, or lets one key's count
 // overtake another's.
-pub fn fade(edit tally: Tally<Text>) -> List<Text> {
+pub fn halve_every_count(edit tally: Tally<Text>) -> List<Text> {
   claim every key: Text {
     ((old tally).count(key) > 0) == (tally.count(key) > 0 or result.has(key))
   }
@@ -162,9 +162,11 @@ pub type Change =
   | lower_all(Amount)
   | raise(Text, Amount)
   | lower(Text, Amount)
+  | halve
 
-// No change hangs. None panics, except at the limit on keys, or to step up from the largest count.
-pub fn change_in_any_way(edit tally: Tally<Text>, change: Change) {
+// None of these changes hangs. None panics, except at the limit on keys, or to step up from the
+// largest count. `Tally.halve` has its own claim that it doesn't panic even at that limit.
+pub fn change_without_a_batch(edit tally: Tally<Text>, change: Change) {
   claim never panics except [count_too_high, too_many_keys]
   claim before count_too_high() {
     change is :increment(key) and (old tally).count(key) == (1 << 63) - 1
@@ -180,11 +182,13 @@ pub fn change_in_any_way(edit tally: Tally<Text>, change: Change) {
     :lower_all(amount) => _ = tally.lower_all(amount)
     :raise(key, amount) => tally.raise(key, amount)
     :lower(key, amount) => tally.lower(key, amount)
+    :halve => _ = tally.halve()
   }
 }
 
-// Nor does a batch or a merge. Their own claims say when they may reach the limit on keys.
-pub fn change_many(edit tally: Tally<Text>, entries: [(Text, Int)], other: Tally<Text>) {
+// Nor does a batch or a merge, which are the only other changes. Their own claims say when they may
+// reach the limit on keys.
+pub fn change_by_a_batch(edit tally: Tally<Text>, entries: [(Text, Int)], other: Tally<Text>) {
   claim never panics except [too_many_keys]
   claim terminates
 
