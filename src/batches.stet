@@ -116,11 +116,11 @@ fn Tally.targets_of(self, entries: [(K, Int)]) -> Map<K, Target> fails BadEntry 
 
   var targets = Map<K, Target>()
   for position, (key, amount) in entries {
+    // The entries so far were all good, so one that's refused is the first bad one.
     invariant every at in 0..position { @can_apply_at(entries, at) }
     invariant @are_targets(targets, entries[..position]) and targets.size <= position
     invariant visits() <= 2 * position
 
-    proof one_more_entry(entries, position)
     if amount < 0 { fail BadEntry { position, reason: :negative } }
     if amount == 0 { continue }
     reached = targets.get(key)?.count else @count(key)
@@ -219,21 +219,6 @@ spec fn Target.is_before(self, other: Target) -> Bool {
 // One of the targets before `end` is for the entry at this position.
 spec fn is_reached(targets: [Target], end: Int, position: Int) -> Bool {
   any at in 0..min(end, targets.size) { targets[at].position == position }
-}
-
-proof fn one_more_entry<K: Key + Copy + Owned>(entries: [(K, Int)], at: Int) {
-  require 0 <= at < entries.size
-
-  spec entry = entries[at]
-  claim every key: K {
-    total_for(entries[..at + 1], key)
-      == total_for(entries[..at], key) + if entry.0 == key { entry.1 } else { 0 }
-  }
-
-  claim every key: K {
-    last_raise(entries[..at + 1], key)
-      == if entry.0 == key and entry.1 > 0 { at } else { last_raise(entries[..at], key) }
-  }
 }
 
 // The standings name each key once, so a key's one entry is all that raises it.

@@ -99,14 +99,13 @@ pub fn Counts.push_at(edit self, count: Int, below: BucketId) -> ignorable Bucke
 
   // These make the proof quick, which matters in an importer's release.
   prove @ladder.keeps_above(old @ladder, count)
-  proof as_many_are_above(@ladder, old @ladder, count)
+  proof as_many_are_above(@ladder, old @ladder, count)  // An importer has no saved proofs.
   bucket
 }
 
 // Gives a slot any count above zero, and returns its new bucket. `below` is the highest bucket
 // whose count is no more than that, which may be the ground or the slot's own. The slot joins it if
-// the counts are equal, and otherwise goes just above it, taking its own bucket along if it's
-// alone.
+// the counts are equal. Otherwise it goes just above, and takes its bucket along if it's alone.
 pub fn Counts.jump(edit self, slot: Slot, count: Int, below: BucketId) -> ignorable BucketId {
   proved require @is_valid() and slot < @size() and count > 0
   proved require @ladder.is_at_or_below(below, count)

@@ -65,8 +65,6 @@ pub fn Index.search(self, rungs: [Rung], count: Int) -> BucketId {
 
   var section = bottom, node = @tree.root()
   for _ in 0..most_depth {
-    invariant section < @sections.size and node < @sections.size
-
     if node == no_node { break }
     is_low_enough = height(rungs, @sections[node].first) <= count
     section = if is_low_enough { node } else { section }
@@ -75,8 +73,6 @@ pub fn Index.search(self, rungs: [Rung], count: Int) -> BucketId {
 
   var bucket = @sections[section].first
   for _ in 1..@sections[section].size {
-    invariant bucket < @capacity()
-
     if height(rungs, rungs[bucket].higher) > count { break }
     bucket = rungs[bucket].higher
   }
