@@ -131,15 +131,18 @@ inline fn Ladder.walk(self, count: Int, start: BucketId, limit: Size?) -> WalkEn
     loop {
       invariant @is_open(bucket) and count < @count_of(bucket) <= @count_of(start)
       invariant 0 <= passed <= @number_above(@count_of(bucket)) - above_start
-      invariant visits() <= 2 * passed + 1
+      invariant visits() <= 2 * (@number_above(@count_of(bucket)) - above_start) + 1
       decreases @count_of(bucket)
 
       proof more_are_above(self, count, @count_of(bucket))
-      if passed == limit { return WalkEnd { bucket, has_arrived: false } }
+      if limit is some(most) {
+        if passed >= most { return WalkEnd { bucket, has_arrived: false } }
+        passed += 1
+      }
+
       proof more_are_above(self, max(@count_of(@next_lower(bucket)), count), @count_of(bucket))
       bucket = @next_lower(bucket)
       if @count(bucket) <= count { return WalkEnd { bucket, has_arrived: true } }
-      passed += 1
     }
   }
 
@@ -148,7 +151,7 @@ inline fn Ladder.walk(self, count: Int, start: BucketId, limit: Size?) -> WalkEn
   loop {
     invariant @is_open(bucket) and @count_of(start) <= @count_of(bucket) <= count
     invariant 0 <= passed <= above_start - @number_above(@count_of(bucket))
-    invariant visits() <= 2 * passed + 1
+    invariant visits() <= 2 * (above_start - @number_above(@count_of(bucket))) + 1
     decreases count - @count_of(bucket)
 
     higher = @next_higher(bucket)
@@ -157,8 +160,10 @@ inline fn Ladder.walk(self, count: Int, start: BucketId, limit: Size?) -> WalkEn
     proof more_are_above(self, @count_of(bucket), @count_of(higher))
     proof more_are_above(self, @count_of(higher), count)
     bucket = higher
-    if passed == limit { return WalkEnd { bucket, has_arrived: false } }
-    passed += 1
+    if limit is some(most) {
+      if passed >= most { return WalkEnd { bucket, has_arrived: false } }
+      passed += 1
+    }
   }
 }
 
