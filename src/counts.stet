@@ -31,7 +31,7 @@ pub fn Counts.count(self, slot: Slot) -> Int {
 
 // Adds a slot with the next number, and a count of one.
 //
-// It's a near copy of `push_at` for speed. Calling that would read the count twice, and add 2 to 4%
+// It's a near copy of `push_at` for speed. Calling that would read the count twice, and add 2 to 5%
 // to the instructions of a load whose keys come and go.
 pub inline fn Counts.push(edit self) {
   proved require @is_valid() and @size() < no_slot
